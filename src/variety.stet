@@ -1,0 +1,25 @@
+// What a variety needs to reach each of its growth stages.
+import json { Json }
+import ./code { Code }
+import ./warmth { GrowingRange, Warmth }
+
+pub type Need = Warmth where 0 < it <= 100_000
+
+// `warmth` is counted from planting. A stage with a `visit_span` is promised a visit, whose window
+// stays open for that much more warmth.
+pub data Stage { code: Code, warmth: Need, visit_span: Need? = none }
+
+pub type Stages = List<Stage>
+  where 1 <= it.size <= 40 and are_in_order(it),
+    "must be 1 to 40 stages with different codes, each needing more warmth than the one before"
+
+pub data Variety { growing_range: GrowingRange, stages: Stages }
+pub Variety is Json
+
+fn are_in_order(stages: [Stage]) -> Bool {
+  every later in 0..stages.size {
+    every earlier in 0..later {
+      stages[earlier].warmth < stages[later].warmth and stages[earlier].code != stages[later].code
+    }
+  }
+}
