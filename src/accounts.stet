@@ -1,11 +1,16 @@
-// Signing up and logging in.
-import server/http { Anyone, NoLimit, Request, Response, SignedIn }
+// Signing up, logging in and giving out roles. Everyone joins as a grower.
+import json { Json }
+import server/http { Anyone, NoLimit, Request, Response, SignedIn, Staff }
 import server/members
 import server/verbs { Verbs }
+import ./paging { Listing, Wanted }
+import ./role { Role }
 import ./state { database }
 
 pub fn add_routes(edit router: http.Router<Text>) {
   router.write("POST /logout", log_out)
+  router.read("GET /members", list)
+  router.write("PUT /members/:id/role", set_role)
 
   // These hash a password, so they get a longer time limit.
   router.with(members.slow, group => {
@@ -25,4 +30,26 @@ fn log_in(_: Anyone<NoLimit>, request: Request) -> Response {
 
 fn log_out(caller: SignedIn<Text>, request: Request) -> Response {
   members.log_out(request, caller, database)
+}
+
+data MemberView is Json { id: Text, name: Text, role: Role }
+
+fn list(_: Staff<Text>, wanted: Wanted) -> Listing<MemberView> {
+  page = database.members().list(wanted.from, wanted.limit)
+  items = page.items.map(member => {
+    held = Role.all.first_where(known => known.rank == member.role) else panic("a rank has no role")
+    MemberView { id: member.id, name: member.name, role: held }
+  })
+
+  Listing { items, next: page.next }
+}
+
+data NewRole is Json { role: Role }
+
+// The library refuses a role above the caller's, and a member who isn't below them.
+fn set_role(caller: Staff<Text>, request: Request, id: Str, new: NewRole) -> Response {
+  database.write(request, caller, (_, tx) => {
+    members.set_role(edit tx, id, new.role.rank, members.as_staff(caller), database)
+    http.empty(204)
+  })
 }

@@ -11,7 +11,7 @@ fn set_up_customer(name: Str) -> Customer {
   Customer {
     people: [grower],
     staff: [office],
-    staff_only: ["/varieties/:code"],
+    staff_only: ["/members/*", "/varieties/:code"],
     leavers: [(spare, spare.new_request("POST", "/logout", ""))],
   }
 }
