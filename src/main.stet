@@ -12,11 +12,13 @@ import server/saved_state
 import ./accounts
 import ./role { Role }
 import ./state { database }
+import ./stations
 import ./varieties
 
 fn add_routes(edit router: http.Router<Text>) {
   accounts.add_routes(edit router)
   varieties.add_routes(edit router)
+  stations.add_routes(edit router)
   router.health("/healthz", () => true)
 }
 

@@ -3,22 +3,22 @@
 import server/access_test { Customer }
 import server/request_search
 import server/scenarios
-import ./scene { admin, log_in, maize, sign_up, with_server }
+import ./scene { log_in, reading, sign_up, stocked_office, upload, with_server }
 
 fn set_up_customer(name: Str) -> Customer {
-  (grower, spare, office) = (sign_up(name), log_in(name), admin())
-  _ = office.put("/varieties/maize", maize)
+  (grower, spare, office) = (sign_up(name), log_in(name), stocked_office())
+  _ = upload(office, "home", [reading("2027-02-20", "20", "30")])
   Customer {
     people: [grower],
     staff: [office],
-    staff_only: ["/members/*", "/varieties/:code"],
+    staff_only: ["/members/*", "/varieties/:code", "/stations/:code/*"],
     leavers: [(spare, spare.new_request("POST", "/logout", ""))],
   }
 }
 
 test "each route keeps growers apart" with scenarios {
   set_time_limit(5m)
-  access_test.run(with_server, set_up_customer, [:shared("/varieties")])
+  access_test.run(with_server, set_up_customer, [:shared("/varieties"), :shared("/stations")])
 }
 
 test "no sequence of requests breaks a rule" (seed: request_search.Seed) with scenarios {

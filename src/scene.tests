@@ -1,7 +1,7 @@
 // Helpers for the tests that run the real server on a simulated network, disk and clock. A scene
 // begins on 2027-03-01, at 06:00 in Brasília.
 import json
-import server/scenarios { TestClient, anonymous, as_user }
+import server/scenarios { Reply, TestClient, anonymous, as_user }
 import ./main
 
 pub fn with_server(scene: fn()) {
@@ -26,3 +26,28 @@ pub fn hire(name: Str, role: Str) -> TestClient {
 }
 
 pub const maize: Str = `{"growing_range":{"base":10,"cap":30},"stages":[{"code":"VE","warmth":50},{"code":"V4","warmth":200,"visit_span":40},{"code":"R1","warmth":600,"visit_span":60}]}`
+
+// Every place in the scenes is on one meridian, where a degree is 111 km.
+pub fn place_at(latitude: Str) -> Text { `{"latitude":` + latitude + `,"longitude":-55}` }
+
+// Its averages give maize 10 degree-days a day, all year.
+pub fn station_at(latitude: Str) -> Text {
+  months = List.filled(12, `{"low":15,"high":25}`).join(",")
+  `{"place":` + place_at(latitude) + `,"monthly_averages":[` + months + `]}`
+}
+
+// Supplies the variety "maize" and the station "home".
+pub fn stocked_office() -> TestClient {
+  office = admin()
+  expect office.put("/varieties/maize", maize).status() == 200
+  expect office.put("/stations/home", station_at("-12")).status() == 200
+  office
+}
+
+pub fn reading(date: Str, low: Str, high: Str) -> Text {
+  `{"date":"` + date + `","low":` + low + `,"high":` + high + `}`
+}
+
+pub fn upload(office: TestClient, station: Str, readings: [Text]) -> Reply {
+  office.post("/stations/{station}/readings", `{"readings":[` + readings.join(",") + `]}`)
+}
