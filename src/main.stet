@@ -8,17 +8,24 @@ import server/auth
 import server/config
 import server/http
 import server/members
+import server/private_rows
 import server/saved_state
+import ./access
 import ./accounts
+import ./fields
 import ./role { Role }
 import ./state { database }
 import ./stations
 import ./varieties
 
+// A route can only look inside a stored field by saying who is asking.
+claim never uses private_rows.read_as except [access.read_field]
+
 fn add_routes(edit router: http.Router<Text>) {
   accounts.add_routes(edit router)
   varieties.add_routes(edit router)
   stations.add_routes(edit router)
+  fields.add_routes(edit router)
   router.health("/healthz", () => true)
 }
 

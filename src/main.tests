@@ -3,11 +3,12 @@
 import server/access_test { Customer }
 import server/request_search
 import server/scenarios
-import ./scene { log_in, reading, sign_up, stocked_office, upload, with_server }
+import ./scene { log_in, plant, reading, sign_up, stocked_office, upload, with_server }
 
 fn set_up_customer(name: Str) -> Customer {
   (grower, spare, office) = (sign_up(name), log_in(name), stocked_office())
   _ = upload(office, "home", [reading("2027-02-20", "20", "30")])
+  _ = plant(grower, "2027-02-08", "{name} north")
   Customer {
     people: [grower],
     staff: [office],

@@ -51,3 +51,17 @@ pub fn reading(date: Str, low: Str, high: Str) -> Text {
 pub fn upload(office: TestClient, station: Str, readings: [Text]) -> Reply {
   office.post("/stations/{station}/readings", `{"readings":[` + readings.join(",") + `]}`)
 }
+
+pub fn field_body(name: Str, planted_on: Str) -> Text {
+  json.object()
+    .put("name", name)
+    .object("place", json.object().put("latitude", -12).put("longitude", -55))
+    .put("variety", "maize")
+    .put("planted_on", planted_on)
+    .finish()
+}
+
+// Plants maize beside the station "home", and returns the field's path.
+pub fn plant(grower: TestClient, planted_on: Str, name: Str = "north") -> Text {
+  "/fields/{grower.post("/fields", field_body(name, planted_on)).text_at("id")}"
+}

@@ -1,0 +1,41 @@
+// Who may see a field: its grower, and everyone who works for the supplier.
+
+import error
+import server/http
+import server/private_rows { Private }
+import server/saved_state { Tx }
+import ./field { Field }
+import ./role { Role }
+import ./state { State }
+
+// Who is asking. The fields are private, so that handlers can't test a role themselves.
+pub check Viewer { id: Text, rank: Int }
+
+pub fn viewer_for(caller: http.SignedIn<Text>) -> Viewer {
+  claim result.id == caller.id and result.rank == caller.role
+
+  Viewer { id: caller.id, rank: caller.role }
+}
+
+pub fn writer_for(tx: Tx) -> Viewer {
+  claim result.id == tx.user_id and result.rank == tx.role
+
+  Viewer { id: tx.user_id, rank: tx.role }
+}
+
+// The grower to whom the viewer's lists are narrowed, or none if they see everyone's fields.
+pub fn Viewer.only_grower(self) -> Text? {
+  if @rank >= Role.agronomist.rank { none } else { @id }
+}
+
+// Returns none if the viewer may not see this field.
+pub fn read_field(viewer: Viewer, stored: Private<Field>) -> Field? {
+  claim if result is not none { stored.owner == viewer.id or viewer.rank > Role.grower.rank }
+
+  stored.read(private_rows.read_as(viewer.only_grower() else stored.owner))
+}
+
+// Another grower's field gets 404, as if it didn't exist.
+pub fn find_field(state: State, viewer: Viewer, id: Str) -> Field {
+  error.found(read_field(viewer, error.found(state.fields.get(id))))
+}
