@@ -2,7 +2,15 @@
 import ./calendar { GivenDate }
 import ./code { Code }
 import ./place { Place }
+import ./variety { Variety }
 
 pub type FieldName = Text where 1 <= it.char_count() <= 200
 
-pub data Field { name: FieldName, place: Place, variety_code: Code, planted_on: GivenDate }
+// `variety` is a copy of what the field's forecast is made from.
+pub data Field {
+  name: FieldName,
+  place: Place,
+  variety_code: Code,
+  variety: Variety,
+  planted_on: GivenDate,
+}

@@ -56,7 +56,8 @@ data NewField is Json { name: FieldName, place: Place, variety: Code, planted_on
 
 fn create(caller: SignedIn<Text>, request: Request, new: NewField) -> Response {
   database.write(request, caller, (state, tx) => {
-    _ = error.check_field("variety", state.varieties.get(new.variety), "isn't a known variety")
+    variety =
+      error.check_field("variety", state.varieties.get(new.variety), "isn't a known variety")
     if state.stations.size() == 0 {
       fail error.conflict("The office hasn't added a weather station yet.", code: "no_stations")
     }
@@ -66,6 +67,7 @@ fn create(caller: SignedIn<Text>, request: Request, new: NewField) -> Response {
       name: new.name,
       place: new.place,
       variety_code: new.variety,
+      variety,
       planted_on: new.planted_on,
     }
 

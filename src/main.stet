@@ -13,6 +13,7 @@ import server/saved_state
 import ./access
 import ./accounts
 import ./fields
+import ./ledger
 import ./role { Role }
 import ./state { database }
 import ./stations
@@ -26,6 +27,7 @@ fn add_routes(edit router: http.Router<Text>) {
   varieties.add_routes(edit router)
   stations.add_routes(edit router)
   fields.add_routes(edit router)
+  ledger.add_routes(edit router)
   router.health("/healthz", () => true)
 }
 

@@ -3,6 +3,7 @@ import time { Date }
 import server/private_rows { Private }
 import server/saved_state { Tx }
 import server/store
+import ./calendar
 import ./field { Field }
 import ./role { Role }
 import ./variety { Variety }
@@ -28,6 +29,19 @@ pub const database = saved_state.Database<State>.new()
 
 pub fn State.grower_of(self, field_id: Str) -> Text {
   @fields.read(field_id, stored => stored.owner) else panic("the caller has found this field")
+}
+
+// There is always a station, since a field can't be entered without one, and none is ever removed.
+pub fn State.season_of(self, field: Field) -> List<weather.Day> {
+  (first, last) = (field.planted_on, calendar.days_after(field.planted_on, weather.season_days))
+  around = weather.surroundings(field.place, @stations.all().to_list(), code => {
+    rows = @readings.all().after((code, first)).through((code, last))
+    var by_date = Map<Date, Temperatures>()
+    for row in rows { by_date[row.key().1] = row.value() }
+    by_date
+  })
+
+  around.season(field.planted_on)
 }
 
 pub State is saved_state.Stored {
