@@ -1,8 +1,10 @@
 // One planting of one field. The next season's crop is entered as another.
+import time { Date }
 import ./calendar { GivenDate }
 import ./code { Code }
 import ./place { Place }
-import ./variety { Variety }
+import ./variety { Stage, Variety }
+import ./weather
 
 pub type FieldName = Text where 1 <= it.char_count() <= 200
 
@@ -13,4 +15,9 @@ pub data Field {
   variety_code: Code,
   variety: Variety,
   planted_on: GivenDate,
+  observed: Map<Text, Date> = Map(),  // the day each observed stage began, by its code
 }
+
+pub fn Field.observed_on(self, stage: Stage) -> Date? { @observed.get(stage.code) }
+
+pub fn Field.season_ends(self) -> Date { calendar.days_after(@planted_on, weather.season_days) }

@@ -3,7 +3,6 @@ import time { Date }
 import server/private_rows { Private }
 import server/saved_state { Tx }
 import server/store
-import ./calendar
 import ./field { Field }
 import ./role { Role }
 import ./variety { Variety }
@@ -33,7 +32,7 @@ pub fn State.grower_of(self, field_id: Str) -> Text {
 
 // There is always a station, since a field can't be entered without one, and none is ever removed.
 pub fn State.season_of(self, field: Field) -> List<weather.Day> {
-  (first, last) = (field.planted_on, calendar.days_after(field.planted_on, weather.season_days))
+  (first, last) = (field.planted_on, field.season_ends())
   around = weather.surroundings(field.place, @stations.all().to_list(), code => {
     rows = @readings.all().after((code, first)).through((code, last))
     var by_date = Map<Date, Temperatures>()
