@@ -1,0 +1,101 @@
+// The promise to visit one field at one stage: the windows that were announced for it, the visits
+// that were made, and whether it was kept.
+import json { Json }
+import time { Date }
+import server/store
+
+// Both days are in the window.
+pub data Window { opens: Date, closes: Date } where opens <= closes
+pub Window is Json
+
+// Why a window was announced, and whether that takes back the earlier ones.
+pub table Cause     | withdraws: Bool | phrase: Str {
+  field_entered     | false           | "the field being entered"
+  weather           | false           | "new weather records"
+  observation       | true            | "a change to the observed stages"
+  field_corrected   | true            | "a correction to the field"
+  variety_corrected | true            | "a correction to the variety"
+}
+
+pub Cause is Json
+
+pub data Announcement { window: Window, made_on: Date, cause: Cause, withdrawn_on: Date? = none }
+pub Announcement is Json
+
+// A withdrawal only takes effect the next day, so it never reaches a visit that was already made.
+fn Announcement.covers(self, day: Date) -> Bool {
+  @window.opens <= day <= @window.closes and day <= (@withdrawn_on else day)
+}
+
+fn Announcement.has_day_left(self, today: Date) -> Bool {
+  @covers(if today < @window.opens { @window.opens } else { today })
+}
+
+pub data Visit { date: Date, recorded_by: Text }
+pub Visit is Json
+
+// `window` is the latest forecast, or none if the season isn't warm enough to reach the stage.
+pub type Promise {
+  pub readonly grower: Text,
+  pub readonly window: Window? = none,
+  pub readonly announcements: List<Announcement> = [],
+  pub visits: List<Visit> = [],
+}
+
+pub Promise is store.Row, Equal
+
+pub fn Promise.new(grower: Str) -> Promise { Promise { grower } }
+
+// Whether a visit on this day is on time.
+pub fn Promise.covers(self, day: Date) -> Bool {
+  @announcements.any(announced => announced.covers(day))
+}
+
+pub fn Promise.is_kept(self) -> Bool { @visits.any(visit => @covers(visit.date)) }
+
+pub fn Promise.announce(edit self, window: Window?, cause: Cause, today: Date) {
+  claim @window == window and @visits == old @visits
+
+  // Weather takes back no day that was announced, and nothing takes back one that has begun.
+  claim every day: Date {
+    if (old self).covers(day) and (cause is :weather or day <= today) { @covers(day) }
+  }
+
+  claim every day: Date {
+    if window != old @window and window is some(new) and new.opens <= day <= new.closes {
+      @covers(day)
+    }
+  }
+
+  if window == @window { return }
+  @window = window
+  if cause.withdraws {
+    @announcements = @announcements.map(earlier => {
+      Announcement { ..earlier, withdrawn_on: earlier.withdrawn_on else today }
+    })
+  }
+
+  // A forecast often swings back to a window that still stands, which isn't listed again.
+  moved = window else return
+  if not @announcements.any(earlier => earlier.window == moved and earlier.withdrawn_on is none) {
+    @announcements.push(Announcement { window: moved, made_on: today, cause })
+  }
+}
+
+// `overdue` means that the window has closed, but one that was announced before it still counts.
+pub type Status = upcoming | due | overdue | on_time | missed | out_of_reach
+
+pub fn Promise.status(self, today: Date) -> Status {
+  claim (result is :on_time) == @visits.any(visit => @covers(visit.date))
+
+  // Nothing is called missed while a visit could still be on time.
+  claim every day: Date {
+    if result is :missed and day >= today { not @covers(day) }
+  }
+
+  if @is_kept() { return :on_time }
+  window = @window else return :out_of_reach
+  if today < window.opens { return :upcoming }
+  if today <= window.closes { return :due }
+  if @announcements.any(announced => announced.has_day_left(today)) { :overdue } else { :missed }
+}
