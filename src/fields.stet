@@ -1,17 +1,18 @@
 // The routes with which growers enter their plantings.
 import error
 import json { Json }
-import time { Date }
 import server/http { Created, Reply, Request, Response, SignedIn }
 import server/private_rows { Private }
 import server/verbs { Verbs }
-import ./access { Viewer }
+import ./access
 import ./calendar { GivenDate }
 import ./code { Code }
 import ./field { Field, FieldName }
 import ./paging { Listing, Wanted }
 import ./place { Place }
-import ./state { State, database }
+import ./planning
+import ./state { database }
+import ./views { FieldView }
 
 pub fn add_routes(edit router: http.Router<Text>) {
   router.read("GET /fields", list)
@@ -19,29 +20,18 @@ pub fn add_routes(edit router: http.Router<Text>) {
   router.read("GET /fields/:id", show)
 }
 
-data FieldView is Json {
-  id: Text,
-  grower: Text,
-  name: Text,
-  place: Place,
-  variety: Text,
-  planted_on: Date,
-}
-
-fn view(state: State, viewer: Viewer, id: Str) -> FieldView {
-  Field { name, place, variety_code, planted_on, .. } = access.find_field(state, viewer, id)
-  FieldView { id, grower: state.grower_of(id), name, place, variety: variety_code, planted_on }
-}
-
 fn list(caller: SignedIn<Text>, request: Request, wanted: Wanted) -> Listing<FieldView> {
+  today = calendar.date_at(Clock.now())
   database.read(request, state => {
     viewer = access.viewer_for(caller)
     Wanted { from, limit } = wanted
     page = if viewer.only_grower() is some(grower) {
       own = state.fields.all_with_key(it => it.grower, grower)
-      own.reversed().page(from, limit, (id, _) => view(state, viewer, id))
+      own.reversed().page(from, limit, (id, _) => views.field(state, viewer, id, today))
     } else {
-      state.fields.all().reversed().page(from, limit, (id, _) => view(state, viewer, id))
+      state.fields.all()
+        .reversed()
+        .page(from, limit, (id, _) => views.field(state, viewer, id, today))
     }
 
     paging.listing(page)
@@ -49,7 +39,8 @@ fn list(caller: SignedIn<Text>, request: Request, wanted: Wanted) -> Listing<Fie
 }
 
 fn show(caller: SignedIn<Text>, request: Request, id: Str) -> FieldView {
-  database.read(request, state => view(state, access.viewer_for(caller), id))
+  today = calendar.date_at(Clock.now())
+  database.read(request, state => views.field(state, access.viewer_for(caller), id, today))
 }
 
 data NewField is Json { name: FieldName, place: Place, variety: Code, planted_on: GivenDate }
@@ -72,6 +63,8 @@ fn create(caller: SignedIn<Text>, request: Request, new: NewField) -> Response {
     }
 
     state.fields.insert(id, Private(tx.user_id, planted))
-    Created(view(state, access.writer_for(tx), id)).respond()
+    today = calendar.date_at(tx.now)
+    planning.plan(edit state, id, planted, :field_entered, today)
+    Created(views.field(state, access.writer_for(tx), id, today)).respond()
   })
 }

@@ -18,6 +18,7 @@ import ./role { Role }
 import ./state { database }
 import ./stations
 import ./varieties
+import ./visits
 
 // A route can only look inside a stored field by saying who is asking.
 claim never uses private_rows.read_as except [access.read_field]
@@ -28,6 +29,7 @@ fn add_routes(edit router: http.Router<Text>) {
   stations.add_routes(edit router)
   fields.add_routes(edit router)
   ledger.add_routes(edit router)
+  visits.add_routes(edit router)
   router.health("/healthz", () => true)
 }
 

@@ -65,3 +65,12 @@ pub fn field_body(name: Str, planted_on: Str) -> Text {
 pub fn plant(grower: TestClient, planted_on: Str, name: Str = "north") -> Text {
   "/fields/{grower.post("/fields", field_body(name, planted_on)).text_at("id")}"
 }
+
+// A line for each visit in a list.
+pub fn agenda(client: TestClient, query: Str = "") -> List<Text> {
+  reply = client.get("/visits?{query}")
+  parts = ["field_name", "stage", "visit.window.opens", "visit.window.closes", "visit.status"]
+  List.filled_by(reply.int_at("items.size"), at => {
+    parts.map(part => reply.text_at("items.{at}.{part}")).join(" ")
+  })
+}

@@ -4,6 +4,8 @@ import server/private_rows { Private }
 import server/saved_state { Tx }
 import server/store
 import ./field { Field }
+import ./forecast { Forecast }
+import ./promise { Promise }
 import ./role { Role }
 import ./variety { Variety }
 import ./warmth { Temperatures }
@@ -15,11 +17,36 @@ pub FieldIndexes is store.Indexes<Text, Private<Field>> {
   fn add_keys(edit self, _id: Text, stored: Private<Field>) { @grower.add(stored.owner) }
 }
 
+// Promises by the day that they close, once under their grower and once under `everyone`.
+pub data PromiseIndexes { kept: store.Index<(Text, Date)>, not_kept: store.Index<(Text, Date)> }
+
+pub const everyone: Str = ""
+
+pub PromiseIndexes is store.Indexes<(Text, Text), Promise> {
+  fn add_keys(edit self, _key: (Text, Text), promised: Promise) {
+    // One that has no window goes last.
+    closes = promised.window?.closes else Date { year: 9999, month: 12, day: 31 }
+    if promised.is_kept() {
+      @kept.add((everyone, closes))
+      @kept.add((promised.grower, closes))
+    } else {
+      @not_kept.add((everyone, closes))
+      @not_kept.add((promised.grower, closes))
+    }
+  }
+}
+
 pub type State {
   pub varieties: store.Table<Text, Variety> = store.Table(),
   pub stations: store.Table<Text, Station> = store.Table(),
   pub readings: store.Table<(Text, Date), Temperatures> = store.Table(),  // by station and day
   pub fields: store.Table<Text, Private<Field>, store.InMemory, FieldIndexes> = store.Table(),
+
+  // By field, with one for each of its stages.
+  pub forecasts: store.Table<Text, List<Forecast>> = store.Table(),
+
+  // By field and stage.
+  pub promises: store.Table<(Text, Text), Promise, store.InMemory, PromiseIndexes> = store.Table(),
 }
 
 pub State is store.Tables
@@ -48,7 +75,7 @@ pub State is saved_state.Stored {
 
   fn rules(before: State, after: State, edit tx: Tx) {
     // A new table won't compile until it's listed here.
-    State { varieties, stations, readings, fields } = after
+    State { varieties, stations, readings, fields, forecasts: _, promises: _ } = after
     is_office = tx.role >= Role.office.rank
 
     by_office = varieties.all_changes(before.varieties, (_, _, _) => is_office)

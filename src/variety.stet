@@ -16,6 +16,10 @@ pub type Stages = List<Stage>
 pub data Variety { growing_range: GrowingRange, stages: Stages }
 pub Variety is Json
 
+pub fn Variety.find_stage(self, code: Str) -> Size? {
+  @stages.find_where(stage => stage.code == code)
+}
+
 fn are_in_order(stages: [Stage]) -> Bool {
   every later in 0..stages.size {
     every earlier in 0..later {

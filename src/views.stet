@@ -1,0 +1,106 @@
+// Fields and visits as replies show them.
+import json { Json }
+import time { Date }
+import ./access { Viewer }
+import ./forecast { Forecast }
+import ./place { Place }
+import ./promise { Announcement, Promise, Status, Visit, Window }
+import ./state { State }
+
+pub data FieldView {
+  id: Text,
+  grower: Text,
+  name: Text,
+  place: Place,
+  variety: Text,
+  planted_on: Date,
+  stages: List<StageView>,
+}
+
+pub FieldView is Json
+
+pub data StageView {
+  code: Text,
+  reached_on: Date?,
+  is_observed: Bool,
+  is_estimate: Bool,
+  counted_from: Text?,
+  visit: VisitView?,
+}
+
+pub data VisitView {
+  status: Status,
+  window: Window?,
+  is_estimate: Bool,
+  made: List<Visit>,
+  announced: List<Announcement>,
+}
+
+pub fn field(state: State, viewer: Viewer, id: Str, today: Date) -> FieldView {
+  found = access.find_field(state, viewer, id)
+  forecasts = state.forecasts.get(id) else panic("a field is planned as it's entered")
+  var stages = List<StageView>()
+  for at, stage in found.variety.stages {
+    reached = forecasts[at].reached
+    stages.push(StageView {
+      code: stage.code,
+      reached_on: reached?.on,
+      is_observed: found.observed.has(stage.code),
+      is_estimate: reached?.is_estimate else true,
+      counted_from: reached?.counted_from,
+      visit: state.promises.read(
+        (id, stage.code),
+        promised => visit(promised, forecasts[at], today),
+      ),
+    })
+  }
+
+  FieldView {
+    id,
+    grower: state.grower_of(id),
+    name: found.name,
+    place: found.place,
+    variety: found.variety_code,
+    planted_on: found.planted_on,
+    stages,
+  }
+}
+
+pub data ListedVisit {
+  field: Text,
+  field_name: Text,
+  grower: Text,
+  place: Place,
+  stage: Text,
+  visit: VisitView,
+}
+
+pub ListedVisit is Json
+
+pub fn listed_visit(state: State, viewer: Viewer, id: Str, stage: Str, today: Date) -> ListedVisit {
+  found = access.find_field(state, viewer, id)
+  at = found.variety.find_stage(stage) else panic("a promise is for one of its field's stages")
+  expected =
+    state.forecasts.read(id, all => copy all[at]) else panic("a field is planned as it's entered")
+  shown = state.promises.read((id, stage), promised => visit(promised, expected, today))
+    else panic("the caller has found this promise")
+  ListedVisit {
+    field: id,
+    field_name: found.name,
+    grower: state.grower_of(id),
+    place: found.place,
+    stage,
+    visit: shown,
+  }
+}
+
+fn visit(promised: Promise, expected: Forecast, today: Date) -> VisitView {
+  VisitView {
+    status: promised.status(today),
+    window: promised.window,
+    is_estimate: (expected.reached?.is_estimate else true)
+      or (expected.closes?.is_estimate else true),
+    made: promised.visits,
+    announced: promised.announcements,
+  }
+}
