@@ -17,11 +17,12 @@ import ./ledger
 import ./role { Role }
 import ./state { database }
 import ./stations
+import ./sweep
 import ./varieties
 import ./visits
 
 // A route can only look inside a stored field by saying who is asking.
-claim never uses private_rows.read_as except [access.read_field]
+claim never uses private_rows.read_as except [access.read_field, sweep.run, state.State.rules]
 
 fn add_routes(edit router: http.Router<Text>) {
   accounts.add_routes(edit router)
@@ -30,6 +31,7 @@ fn add_routes(edit router: http.Router<Text>) {
   fields.add_routes(edit router)
   ledger.add_routes(edit router)
   visits.add_routes(edit router)
+  router.background(() => sweep.run())
   router.health("/healthz", () => true)
 }
 

@@ -1,6 +1,7 @@
 // Makes forecasts and announces their windows. Replies show only windows that were saved here, so
 // whatever anyone was told is on record.
 import time { Date }
+import server/private_rows { Private }
 import ./field { Field }
 import ./forecast { Forecast }
 import ./promise { Cause, Promise, Window }
@@ -17,6 +18,22 @@ pub fn plan(edit state: State, id: Str, field: Field, cause: Cause, today: Date)
   }
 
   if state.forecasts.get(id) != forecasts { state.forecasts.put(id, forecasts) }
+}
+
+// Brings a field up to date with the office's data, and returns it. The weather is applied by
+// itself first, so that what it moves is never put down to a cause that withdraws windows.
+pub fn catch_up(edit state: State, id: Str, field: Field, today: Date) -> Field {
+  plan(edit state, id, field, :weather, today)
+  variety = state.varieties.get(field.variety_code) else panic("a variety is never removed")
+  current = Field { ..field, variety }
+  if variety != field.variety { save(edit state, id, current, :variety_corrected, today) }
+  current
+}
+
+fn save(edit state: State, id: Str, field: Field, cause: Cause, today: Date) {
+  grower = state.grower_of(id)
+  state.fields.put(id, Private(grower, field))
+  plan(edit state, id, field, cause, today)
 }
 
 fn window_of(expected: Forecast) -> Window? {

@@ -1,7 +1,7 @@
 // Helpers for the tests that run the real server on a simulated network, disk and clock. A scene
 // begins on 2027-03-01, at 06:00 in Brasília.
 import json
-import server/scenarios { Reply, TestClient, anonymous, as_user }
+import server/scenarios { Reply, TestClient, anonymous, as_user, becomes_true }
 import ./main
 
 pub fn with_server(scene: fn()) {
@@ -73,4 +73,18 @@ pub fn agenda(client: TestClient, query: Str = "") -> List<Text> {
   List.filled_by(reply.int_at("items.size"), at => {
     parts.map(part => reply.text_at("items.{at}.{part}")).join(" ")
   })
+}
+
+pub fn wait_for_forecasts(client: TestClient) {
+  expect becomes_true(5m, () => client.get("/visits?limit=1").json_at("is_updating") == "false")
+}
+
+// Gives "home" the same temperature all day, from February 19 to 28.
+pub fn upload_ten_days(office: TestClient, degrees: Str) -> Reply {
+  upload(office, "home", List.filled_by(10, at => reading("2027-02-{19 + at}", degrees, degrees)))
+}
+
+pub fn set_weather(office: TestClient, degrees: Str) {
+  expect upload_ten_days(office, degrees).status() == 204
+  wait_for_forecasts(office)
 }

@@ -11,10 +11,13 @@ import ./variety { Variety }
 import ./warmth { Temperatures }
 import ./weather { Station }
 
-pub data FieldIndexes { grower: store.Index<Text> }
+pub data FieldIndexes { grower: store.Index<Text>, variety: store.Index<Text> }
 
 pub FieldIndexes is store.Indexes<Text, Private<Field>> {
-  fn add_keys(edit self, _id: Text, stored: Private<Field>) { @grower.add(stored.owner) }
+  fn add_keys(edit self, _id: Text, stored: Private<Field>) {
+    @grower.add(stored.owner)
+    @variety.add(stored.read_for_index(@variety).variety_code)
+  }
 }
 
 // Promises by the day that they close, once under their grower and once under `everyone`.
@@ -36,6 +39,16 @@ pub PromiseIndexes is store.Indexes<(Text, Text), Promise> {
   }
 }
 
+// A pass over every field, newest first, that brings its forecast up to date with the office's
+// data. `last_done` is a field's id, and `must_repeat` is set if that data changed after the pass
+// began.
+pub data Sweep { due: Moment, last_done: Text? = none, must_repeat: Bool = false }
+pub data SweepIndexes { due: store.Due }
+
+pub SweepIndexes is store.Indexes<Text, Sweep> {
+  fn add_keys(edit self, _key: Text, sweep: Sweep) { @due.add(sweep.due) }
+}
+
 pub type State {
   pub varieties: store.Table<Text, Variety> = store.Table(),
   pub stations: store.Table<Text, Station> = store.Table(),
@@ -47,11 +60,16 @@ pub type State {
 
   // By field and stage.
   pub promises: store.Table<(Text, Text), Promise, store.InMemory, PromiseIndexes> = store.Table(),
+
+  // This has one row while a sweep is under way.
+  pub sweeps: store.Table<Text, Sweep, store.InMemory, SweepIndexes> = store.Table(),
 }
 
 pub State is store.Tables
 
 pub const database = saved_state.Database<State>.new()
+
+pub fn State.is_updating(self) -> Bool { @sweeps.size() > 0 }
 
 pub fn State.grower_of(self, field_id: Str) -> Text {
   @fields.read(field_id, stored => stored.owner) else panic("the caller has found this field")
@@ -70,24 +88,42 @@ pub fn State.season_of(self, field: Field) -> List<weather.Day> {
   around.season(field.planted_on)
 }
 
+fn State.has_same_office_data(self, before: State) -> Bool {
+  @varieties.all_changes(before.varieties, (_, was, now) => was == now)
+    and @stations.all_changes(before.stations, (_, was, now) => was == now)
+    and @readings.all_changes(before.readings, (_, was, now) => was == now)
+}
+
 pub State is saved_state.Stored {
   keeps_members = true
 
+  // Any change to the office's data starts a sweep, so no route can forget to.
+  fn add_to_change(before: State, edit after: State, edit tx: Tx) {
+    if after.has_same_office_data(before) { return }
+    last_done = after.sweeps.get("all")?.last_done
+    after.sweeps.put("all", Sweep { due: tx.now, last_done, must_repeat: last_done is not none })
+  }
+
   fn rules(before: State, after: State, edit tx: Tx) {
     // A new table won't compile until it's listed here.
-    State { varieties, stations, readings, fields, forecasts: _, promises: _ } = after
-    is_office = tx.role >= Role.office.rank
+    State { varieties, stations: _, readings: _, fields, forecasts: _, promises: _, sweeps: _ } =
+      after
 
-    by_office = varieties.all_changes(before.varieties, (_, _, _) => is_office)
-      and stations.all_changes(before.stations, (_, _, _) => is_office)
-      and readings.all_changes(before.readings, (_, _, _) => is_office)
+    by_office = tx.role >= Role.office.rank or after.has_same_office_data(before)
     tx.guard_rule("only the office supplies varieties and weather", by_office)
 
-    is_own = fields.all_old_rows(before.fields, row => row.owner == tx.user_id)
-    tx.guard_rule(
-      "a grower changes only their own fields",
-      is_own or tx.role >= Role.agronomist.rank,
-    )
+    by_grower = fields.all_changes(before.fields, (_, old_row, new_row) => {
+      was = old_row else return true
+      if was.owner == tx.user_id or tx.role >= Role.agronomist.rank { return true }
+
+      // A sweep has no caller, and only brings the field's copy of its variety up to date.
+      unchanged =
+        was.read(private_rows.read_as(was.owner)) else panic("an owner can read their row")
+      variety = varieties.get(unchanged.variety_code) else return false
+      new_row == Private(was.owner, Field { ..unchanged, variety })
+    })
+
+    tx.guard_rule("a grower changes only their own fields", by_grower)
 
     true_owner = fields.all_new_values(before.fields, row => row.owner, id => id == tx.user_id)
     tx.guard_rule("a field belongs to whoever entered it", true_owner)

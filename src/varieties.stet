@@ -1,4 +1,5 @@
 // The routes for varieties, which the office supplies and growers choose from.
+import error
 import json { Json }
 import server/http { Request, Response, SignedIn, Staff }
 import server/verbs { Verbs }
@@ -31,6 +32,14 @@ fn list(_: SignedIn<Text>, request: Request, wanted: Wanted) -> Listing<VarietyV
 
 fn save(caller: Staff<Text>, request: Request, code: Code, variety: Variety) -> Response {
   database.write(request, caller, (state, _) => {
+    is_planted = state.fields.count_by(it => it.variety, code) > 0
+    if is_planted and state.varieties.get(code)?.outline() != variety.outline() {
+      fail error.conflict(
+        "Only the numbers of a planted variety can change.",
+        code: "variety_in_use",
+      )
+    }
+
     state.varieties.put(code, variety)
     http.json_of(200, view(code, variety))
   })

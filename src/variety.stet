@@ -20,6 +20,11 @@ pub fn Variety.find_stage(self, code: Str) -> Size? {
   @stages.find_where(stage => stage.code == code)
 }
 
+// Each stage's code, and whether it has a visit. Observations and promises depend on these.
+pub fn Variety.outline(self) -> List<(Text, Bool)> {
+  @stages.map(stage => (stage.code, stage.visit_span is not none))
+}
+
 fn are_in_order(stages: [Stage]) -> Bool {
   every later in 0..stages.size {
     every earlier in 0..later {

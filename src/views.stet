@@ -14,6 +14,7 @@ pub data FieldView {
   place: Place,
   variety: Text,
   planted_on: Date,
+  is_updating: Bool,
   stages: List<StageView>,
 }
 
@@ -62,6 +63,7 @@ pub fn field(state: State, viewer: Viewer, id: Str, today: Date) -> FieldView {
     place: found.place,
     variety: found.variety_code,
     planted_on: found.planted_on,
+    is_updating: state.is_updating(),
     stages,
   }
 }

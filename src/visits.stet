@@ -1,9 +1,10 @@
 // The routes for visits.
+import json { Json }
 import server/http { Request, SignedIn }
 import server/verbs { Verbs }
 import ./access
 import ./calendar
-import ./paging { Listing, PageSize }
+import ./paging { PageSize }
 import ./state { database, everyone }
 import ./views { ListedVisit }
 
@@ -14,8 +15,10 @@ type Kind = pending | missed | on_time
 
 data Wanted is http.Query { show: Kind = :pending, from: Text = "", limit: PageSize = 50 }
 
+data Agenda is Json { is_updating: Bool, items: List<ListedVisit>, next: Text? }
+
 // Pending visits are ranked by how soon they close. The others are history, so the latest is first.
-fn list(caller: SignedIn<Text>, request: Request, wanted: Wanted) -> Listing<ListedVisit> {
+fn list(caller: SignedIn<Text>, request: Request, wanted: Wanted) -> Agenda {
   today = calendar.date_at(Clock.now())
   database.read(request, state => {
     viewer = access.viewer_for(caller)
@@ -27,9 +30,11 @@ fn list(caller: SignedIn<Text>, request: Request, wanted: Wanted) -> Listing<Lis
       :on_time => state.promises.all_by(it => it.kept).under(whose).reversed()
     }
 
-    paging.listing(rows.page(wanted.from, wanted.limit, ((id, stage), promised) => {
+    page = rows.page(wanted.from, wanted.limit, ((id, stage), promised) => {
       if (promised.status(today) is :missed) != (wanted.show is :missed) { return none }
       some(views.listed_visit(state, viewer, id, stage, today))
-    }))
+    })
+
+    Agenda { is_updating: state.is_updating(), items: page.items, next: page.next }
   })
 }

@@ -1,0 +1,39 @@
+// Brings every field's forecast up to date after the office changes its data. It saves its place
+// with each batch, so other writers get their turns, and a restart goes on from there.
+import server/jobs
+import server/private_rows
+import server/saved_state { Tx }
+import ./calendar
+import ./planning
+import ./state { State, Sweep, database }
+
+const batch_size = 20
+
+pub fn run() {
+  jobs.when_due(database, state => state.sweeps.times(it => it.due), step)
+}
+
+fn step(edit state: State, edit tx: Tx, key: Str) {
+  sweep = state.sweeps.get(key) else panic("a row that's due is there")
+  left = if sweep.last_done is some(id) {
+    state.fields.all().before(id)
+  } else {
+    state.fields.all()
+  }
+
+  batch = left.reversed().limit(batch_size).to_list()
+  for (id, stored) in batch {
+    field =
+      stored.read(private_rows.read_as(stored.owner)) else panic("an owner can read their row")
+    _ = planning.catch_up(edit state, id, field, calendar.date_at(tx.now))
+  }
+
+  due = sweep.due + 1ms
+  if batch.size == batch_size {
+    state.sweeps.put(key, Sweep { ..sweep, due, last_done: batch[batch_size - 1].0 })
+  } else if sweep.must_repeat {
+    state.sweeps.put(key, Sweep { due })
+  } else {
+    state.sweeps.remove(key)
+  }
+}
