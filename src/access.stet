@@ -4,9 +4,13 @@ import error
 import server/http
 import server/private_rows { Private }
 import server/saved_state { Tx }
+import server/verbs
 import ./field { Field }
-import ./role { Role }
+import ./role { Role, agronomist_rank }
 import ./state { State }
+
+// A caller who is an agronomist, or has a higher role.
+pub type Agronomist = verbs.HasRole<Text, agronomist_rank>
 
 // Who is asking. The fields are private, so that handlers can't test a role themselves.
 pub check Viewer { id: Text, rank: Int }
@@ -25,7 +29,7 @@ pub fn writer_for(tx: Tx) -> Viewer {
 
 // The grower to whom the viewer's lists are narrowed, or none if they see everyone's fields.
 pub fn Viewer.only_grower(self) -> Text? {
-  if @rank >= Role.agronomist.rank { none } else { @id }
+  if @rank >= agronomist_rank { none } else { @id }
 }
 
 // Returns none if the viewer may not see this field.

@@ -21,3 +21,11 @@ pub data Field {
 pub fn Field.observed_on(self, stage: Stage) -> Date? { @observed.get(stage.code) }
 
 pub fn Field.season_ends(self) -> Date { calendar.days_after(@planted_on, weather.season_days) }
+
+// Whether the observed stages follow each other, between planting and the end of the season.
+pub fn Field.has_dates_in_order(self) -> Bool {
+  var dates: List<Date> = [@planted_on]
+  dates.extend(@variety.stages.filter_map(stage => @observed_on(stage)))
+  dates.push(@season_ends())
+  dates.is_sorted()
+}

@@ -16,7 +16,7 @@ pub data Forecast { reached: Reached?, closes: Reached? }
 
 // Returns a forecast for each of the field's stages, given its `season` of weather.
 pub fn for_field(field: Field, season: [Day]) -> List<Forecast> {
-  require season.size == season_days
+  require season.size == season_days, field.has_dates_in_order()
 
   daily = season.map(day => field.variety.growing_range.warmth_from(day.temperatures))
   List.filled_by(field.variety.stages.size, at => for_stage(field, season, daily, at))

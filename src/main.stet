@@ -14,6 +14,7 @@ import ./access
 import ./accounts
 import ./fields
 import ./ledger
+import ./observations
 import ./role { Role }
 import ./state { database }
 import ./stations
@@ -30,6 +31,7 @@ fn add_routes(edit router: http.Router<Text>) {
   stations.add_routes(edit router)
   fields.add_routes(edit router)
   ledger.add_routes(edit router)
+  observations.add_routes(edit router)
   visits.add_routes(edit router)
   router.background(() => sweep.run())
   router.health("/healthz", () => true)

@@ -3,16 +3,17 @@
 import server/access_test { Customer }
 import server/request_search
 import server/scenarios
-import ./scene { log_in, plant, reading, sign_up, stocked_office, upload, with_server }
+import ./scene { log_in, observe, plant, reading, sign_up, stocked_office, upload, with_server }
 
 fn set_up_customer(name: Str) -> Customer {
   (grower, spare, office) = (sign_up(name), log_in(name), stocked_office())
   _ = upload(office, "home", [reading("2027-02-20", "20", "30")])
-  _ = plant(grower, "2027-02-08", "{name} north")
+  field = plant(grower, "2027-02-08", "{name} north")
+  _ = observe(office, field, "VE", "2027-02-12")
   Customer {
     people: [grower],
     staff: [office],
-    staff_only: ["/members/*", "/varieties/:code", "/stations/:code/*"],
+    staff_only: ["/members/*", "/varieties/:code", "/stations/:code/*", "/fields/:id/stages/*"],
     leavers: [(spare, spare.new_request("POST", "/logout", ""))],
   }
 }

@@ -1,5 +1,6 @@
 // Makes forecasts and announces their windows. Replies show only windows that were saved here, so
 // whatever anyone was told is on record.
+import error
 import time { Date }
 import server/private_rows { Private }
 import ./field { Field }
@@ -28,6 +29,27 @@ pub fn catch_up(edit state: State, id: Str, field: Field, today: Date) -> Field 
   current = Field { ..field, variety }
   if variety != field.variety { save(edit state, id, current, :variety_corrected, today) }
   current
+}
+
+// Makes a caller's change to a field, and announces the windows that it moves.
+pub fn revise(
+  edit state: State,
+  id: Str,
+  field: Field,
+  cause: Cause,
+  today: Date,
+  change: fn(edit Field),
+) {
+  var revised = catch_up(edit state, id, field, today)
+  change(edit revised)
+  if not revised.has_dates_in_order() {
+    fail error.conflict(
+      "Observed stages must be in order, and within two years after planting.",
+      code: "dates_out_of_order",
+    )
+  }
+
+  save(edit state, id, revised, cause, today)
 }
 
 fn save(edit state: State, id: Str, field: Field, cause: Cause, today: Date) {

@@ -88,3 +88,7 @@ pub fn set_weather(office: TestClient, degrees: Str) {
   expect upload_ten_days(office, degrees).status() == 204
   wait_for_forecasts(office)
 }
+
+pub fn observe(client: TestClient, field: Str, stage: Str, date: Str) -> Reply {
+  client.put("{field}/stages/{stage}/observation", json.object().put("reached_on", date).finish())
+}
