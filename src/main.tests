@@ -3,13 +3,16 @@
 import server/access_test { Customer }
 import server/request_search
 import server/scenarios
-import ./scene { log_in, observe, plant, reading, sign_up, stocked_office, upload, with_server }
+import ./scene {
+  log_in, observe, plant, reading, sign_up, stocked_office, upload, visit, with_server,
+}
 
 fn set_up_customer(name: Str) -> Customer {
   (grower, spare, office) = (sign_up(name), log_in(name), stocked_office())
   _ = upload(office, "home", [reading("2027-02-20", "20", "30")])
   field = plant(grower, "2027-02-08", "{name} north")
   _ = observe(office, field, "VE", "2027-02-12")
+  _ = visit(office, field, "V4", "2027-03-01")
   Customer {
     people: [grower],
     staff: [office],

@@ -56,6 +56,9 @@ pub fn Promise.is_kept(self) -> Bool { @visits.any(visit => @covers(visit.date))
 pub fn Promise.announce(edit self, window: Window?, cause: Cause, today: Date) {
   claim @window == window and @visits == old @visits
 
+  // Corrected weather never turns a visit that was on time into a missed one.
+  claim if cause is :weather and (old self).is_kept() { @is_kept() }
+
   // Weather takes back no day that was announced, and nothing takes back one that has begun.
   claim every day: Date {
     if (old self).covers(day) and (cause is :weather or day <= today) { @covers(day) }

@@ -92,3 +92,7 @@ pub fn set_weather(office: TestClient, degrees: Str) {
 pub fn observe(client: TestClient, field: Str, stage: Str, date: Str) -> Reply {
   client.put("{field}/stages/{stage}/observation", json.object().put("reached_on", date).finish())
 }
+
+pub fn visit(client: TestClient, field: Str, stage: Str, date: Str) -> Reply {
+  client.post("{field}/stages/{stage}/visits", json.object().put("date", date).finish())
+}

@@ -3,6 +3,7 @@ import time { Date }
 import server/private_rows { Private }
 import server/saved_state { Tx }
 import server/store
+import ./calendar
 import ./field { Field }
 import ./forecast { Forecast }
 import ./promise { Promise }
@@ -106,8 +107,7 @@ pub State is saved_state.Stored {
 
   fn rules(before: State, after: State, edit tx: Tx) {
     // A new table won't compile until it's listed here.
-    State { varieties, stations: _, readings: _, fields, forecasts: _, promises: _, sweeps: _ } =
-      after
+    State { varieties, stations: _, readings: _, fields, forecasts: _, promises, sweeps: _ } = after
 
     by_office = tx.role >= Role.office.rank or after.has_same_office_data(before)
     tx.guard_rule("only the office supplies varieties and weather", by_office)
@@ -124,6 +124,24 @@ pub State is saved_state.Stored {
     })
 
     tx.guard_rule("a grower changes only their own fields", by_grower)
+
+    // A visit is only dated after today if the clock has been set back.
+    stays_on_time = promises.all_changes(before.promises, (_, old_row, new_row) => {
+      (some(was), some(now)) = (old_row, new_row) else return true
+      today = calendar.date_at(tx.now)
+      was.visits.all(
+        visit => now.covers(visit.date) or not was.covers(visit.date) or visit.date > today
+      )
+    })
+
+    tx.guard_rule("a visit that was on time stays on time", stays_on_time)
+
+    visits_stay = promises.all_changes(before.promises, (_, old_row, new_row) => {
+      was = old_row else return true
+      was.visits.all(visit => new_row is some(now) and now.visits.has(visit))
+    })
+
+    tx.guard_rule("only the office removes a visit", visits_stay or tx.role >= Role.office.rank)
 
     true_owner = fields.all_new_values(before.fields, row => row.owner, id => id == tx.user_id)
     tx.guard_rule("a field belongs to whoever entered it", true_owner)

@@ -1,14 +1,21 @@
 // The routes for visits.
+import error
 import json { Json }
-import server/http { Request, SignedIn }
+import time { Date }
+import server/http { Created, Reply, Request, Response, SignedIn, Staff }
 import server/verbs { Verbs }
-import ./access
+import ./access { Agronomist }
 import ./calendar
 import ./paging { PageSize }
+import ./promise { Visit }
 import ./state { database, everyone }
 import ./views { ListedVisit }
 
-pub fn add_routes(edit router: http.Router<Text>) { router.read("GET /visits", list) }
+pub fn add_routes(edit router: http.Router<Text>) {
+  router.read("GET /visits", list)
+  router.write("POST /fields/:id/stages/:code/visits", record)
+  router.write("DELETE /fields/:id/stages/:code/visits/:date", remove)
+}
 
 // Every promised visit is in exactly one of these lists.
 type Kind = pending | missed | on_time
@@ -36,5 +43,41 @@ fn list(caller: SignedIn<Text>, request: Request, wanted: Wanted) -> Agenda {
     })
 
     Agenda { is_updating: state.is_updating(), items: page.items, next: page.next }
+  })
+}
+
+data NewVisit is Json { date: Date }
+
+// A visit outside every window is recorded too, since it explains why the stage was missed.
+fn record(by: Agronomist, request: Request, id: Str, code: Str, new: NewVisit) -> Response {
+  database.write(request, by.caller, (state, tx) => {
+    (viewer, today) = (access.writer_for(tx), calendar.date_at(tx.now))
+    field = access.find_field(state, viewer, id)
+    var promised = error.found(state.promises.get((id, code)))
+    error.check(new.date <= today, "A visit can't be in the future.", code: "future_date")
+    error.check(
+      field.planted_on <= new.date <= field.season_ends() or promised.covers(new.date),
+      "A visit must be within two years after planting.",
+      code: "out_of_season",
+    )
+
+    if promised.visits.any(visit => visit.date == new.date) {
+      fail error.conflict("That day's visit is already recorded.", code: "already_recorded")
+    }
+
+    promised.visits.push(Visit { date: new.date, recorded_by: tx.user_id })
+    state.promises.put((id, code), promised)
+    Created(views.listed_visit(state, viewer, id, code, today)).respond()
+  })
+}
+
+// This is for a visit that was recorded by mistake.
+fn remove(caller: Staff<Text>, request: Request, id: Str, code: Str, date: Date) -> Response {
+  database.write(request, caller, (state, _) => {
+    var promised = error.found(state.promises.get((id, code)))
+    at = error.found(promised.visits.find_where(visit => visit.date == date))
+    _ = promised.visits.remove(at)
+    state.promises.put((id, code), promised)
+    http.empty(204)
   })
 }

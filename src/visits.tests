@@ -1,5 +1,9 @@
-import server/scenarios { day, wait }
-import ./scene { agenda, maize, plant, sign_up, stocked_office, with_server }
+import tasks
+import server/scenarios { day, power_loss, start, wait }
+import ./scene {
+  agenda, hire, maize, observe, plant, set_weather, sign_up, stocked_office, upload_ten_days, visit,
+  wait_for_forecasts, with_server,
+}
 
 with scenarios
 
@@ -37,5 +41,67 @@ test "a stage that the season is too cold for is listed last, with no window" {
 
     expect ann.get(field).json_at("stages.0")
       == `{"code":"VE","reached_on":"2027-02-15","is_observed":false,"is_estimate":true}`
+  })
+}
+
+test "corrected weather leaves a visit on time, whether it's recorded before or after" {
+  (degrees, window) = each(("30", "2027-02-23 2027-02-25"), ("10", "2027-03-10 2027-03-14"))
+  with_server(() => {
+    (office, ana) = (stocked_office(), hire("ana", "agronomist"))
+    (north, south) = (plant(office, "2027-02-08", "north"), plant(office, "2027-02-08", "south"))
+    expect agenda(ana)[0] == "north V4 2027-02-28 2027-03-04 due"
+    expect visit(ana, north, "V4", "2027-03-01").text_at("visit.status") == "on_time"
+
+    set_weather(office, degrees)
+    power_loss()
+    start([])
+    wait(day * 20)
+    expect visit(ana, south, "V4", "2027-03-04").status() == 201
+    expect agenda(ana, "show=on_time") == ["south V4 {window} on_time", "north V4 {window} on_time"]
+    expect agenda(ana, "show=missed").is_empty()
+  })
+}
+
+test "an early visit is on time if it found the crop at the stage" {
+  with_server(() => {
+    office = stocked_office()
+    field = plant(office, "2027-02-12")
+    expect visit(office, field, "V4", "2027-03-01").text_at("visit.status") == "upcoming"
+    expect observe(office, field, "V4", "2027-02-28").text_at("stages.1.visit.status") == "on_time"
+  })
+}
+
+test "an impossible visit is refused, and only the office removes a mistaken one" {
+  with_server(() => {
+    (office, ana, ann) = (stocked_office(), hire("ana", "agronomist"), sign_up("ann"))
+    field = plant(ann, "2027-02-08")
+    expect visit(ann, field, "V4", "2027-03-01").status() == 403
+    expect visit(ana, field, "VE", "2027-03-01").status() == 404
+    expect visit(ana, field, "V4", "2027-03-02").text_at("error") == "future_date"
+    expect visit(ana, field, "V4", "2027-02-07").text_at("error") == "out_of_season"
+    expect visit(ana, field, "V4", "2027-03-01").status() == 201
+    expect visit(ana, field, "V4", "2027-03-01").status() == 409
+    expect ana.delete("{field}/stages/V4/visits/2027-03-01").status() == 403
+    expect office.delete("{field}/stages/V4/visits/2027-03-01").status() == 204
+    expect agenda(ana)[0] == "north V4 2027-02-28 2027-03-04 due"
+  })
+}
+
+test "whatever fails, a visit that races with corrected weather is kept, once and on time" {
+  set_time_limit(120s)
+  with_server(() => {
+    office = stocked_office()
+    field = plant(office, "2027-02-08")
+    ana = hire("ana", "agronomist").with_header("idempotency-key", "visit")
+    replies = simulate(() => tasks.map_index(2, at => {
+      if at == 0 { upload_ten_days(office, "30") } else { visit(ana, field, "V4", "2027-03-01") }
+    }))
+
+    wait_for_forecasts(office)
+    if replies[1].end is :status(201) { expect agenda(office, "show=on_time").size == 1 }
+    expect visit(ana, field, "V4", "2027-03-01").status() == 201
+    shown = office.get(field)
+    expect shown.text_at("stages.1.visit.status") == "on_time"
+    expect shown.int_at("stages.1.visit.made.size") == 1
   })
 }
