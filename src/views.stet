@@ -3,6 +3,7 @@ import json { Json }
 import time { Date }
 import ./access { Viewer }
 import ./forecast { Forecast }
+import ./missed { Explanation }
 import ./place { Place }
 import ./promise { Announcement, Promise, Status, Visit, Window }
 import ./state { State }
@@ -33,6 +34,7 @@ pub data VisitView {
   status: Status,
   window: Window?,
   is_estimate: Bool,
+  missed: Explanation?,
   made: List<Visit>,
   announced: List<Announcement>,
 }
@@ -102,6 +104,7 @@ fn visit(promised: Promise, expected: Forecast, today: Date) -> VisitView {
     window: promised.window,
     is_estimate: (expected.reached?.is_estimate else true)
       or (expected.closes?.is_estimate else true),
+    missed: missed.explain(promised, today),
     made: promised.visits,
     announced: promised.announcements,
   }
