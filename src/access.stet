@@ -32,6 +32,8 @@ pub fn Viewer.only_grower(self) -> Text? {
   if @rank >= agronomist_rank { none } else { @id }
 }
 
+pub fn Viewer.is_office(self) -> Bool { @rank >= Role.office.rank }
+
 // Returns none if the viewer may not see this field.
 pub fn read_field(viewer: Viewer, stored: Private<Field>) -> Field? {
   claim if result is not none { stored.owner == viewer.id or viewer.rank > Role.grower.rank }

@@ -16,6 +16,7 @@ pub data Field {
   variety: Variety,
   planted_on: GivenDate,
   observed: Map<Text, Date> = Map(),  // the day each observed stage began, by its code
+  corrections: Size = 0,
 }
 
 pub fn Field.observed_on(self, stage: Stage) -> Date? { @observed.get(stage.code) }

@@ -18,6 +18,8 @@ pub fn add_routes(edit router: http.Router<Text>) {
   router.read("GET /fields", list)
   router.write("POST /fields", create)
   router.read("GET /fields/:id", show)
+  router.write("PATCH /fields/:id", correct)
+  router.write("DELETE /fields/:id", remove)
 }
 
 fn list(caller: SignedIn<Text>, request: Request, wanted: Wanted) -> Listing<FieldView> {
@@ -66,5 +68,47 @@ fn create(caller: SignedIn<Text>, request: Request, new: NewField) -> Response {
     today = calendar.date_at(tx.now)
     planning.plan(edit state, id, planted, :field_entered, today)
     Created(views.field(state, access.writer_for(tx), id, today)).respond()
+  })
+}
+
+data Correction { name: FieldName?, place: Place?, planted_on: GivenDate? }
+Correction is Json { null_is_none = false }
+
+// Each correction can add to a field's announcements, which are all kept.
+const max_corrections = 100
+
+fn correct(caller: SignedIn<Text>, request: Request, id: Str, correction: Correction) -> Response {
+  database.write(request, caller, (state, tx) => {
+    (viewer, today) = (access.writer_for(tx), calendar.date_at(tx.now))
+    found = access.find_field(state, viewer, id)
+    if found.corrections >= max_corrections {
+      fail error.conflict("This field has been corrected too often.", code: "too_many_corrections")
+    }
+
+    planning.revise(edit state, id, found, :field_corrected, today, revised => {
+      if correction.name is some(name) { revised.name = name }
+      if correction.place is some(moved) { revised.place = moved }
+      if correction.planted_on is some(date) { revised.planted_on = date }
+      revised.corrections += 1
+    })
+
+    http.json_of(200, views.field(state, viewer, id, today))
+  })
+}
+
+fn remove(caller: SignedIn<Text>, request: Request, id: Str) -> Response {
+  database.write(request, caller, (state, tx) => {
+    viewer = access.writer_for(tx)
+    _ = access.find_field(state, viewer, id)
+    was_visited =
+      state.promises.all().under(id).values().any(promised => not promised.visits.is_empty())
+    if was_visited and not viewer.is_office() {
+      fail error.conflict("Only the office can remove a field that was visited.", code: "visited")
+    }
+
+    state.fields.remove(id)
+    state.forecasts.remove(id)
+    _ = state.promises.remove_range(:under(id))
+    http.empty(204)
   })
 }

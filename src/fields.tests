@@ -1,5 +1,8 @@
 import server/scenarios
-import ./scene { admin, field_body, hire, maize, plant, sign_up, stocked_office, with_server }
+import ./scene {
+  admin, agenda, field_body, hire, maize, observe, plant, sign_up, stocked_office, visit,
+  with_server,
+}
 
 with scenarios
 
@@ -24,5 +27,44 @@ test "a field needs a known variety and a station" {
     expect ann.post("/fields", body).text_at("field") == "variety"
     _ = admin().put("/varieties/maize", maize)
     expect ann.post("/fields", body).text_at("error") == "no_stations"
+  })
+}
+
+test "a corrected planting date moves the windows, and leaves a visit on time" {
+  with_server(() => {
+    (office, ann) = (stocked_office(), sign_up("ann"))
+    field = plant(ann, "2027-02-08")
+    _ = visit(office, field, "V4", "2027-03-01")
+    expect ann.patch(field, `{"planted_on":"2027-02-18","name":"east"}`).status() == 200
+    expect agenda(ann) == ["east R1 2027-04-19 2027-04-25 upcoming"]
+    expect agenda(ann, "show=on_time") == ["east V4 2027-03-10 2027-03-14 on_time"]
+
+    _ = observe(office, field, "VE", "2027-02-22")
+    expect ann.patch(field, `{"planted_on":"2027-02-23"}`).text_at("error") == "dates_out_of_order"
+  })
+}
+
+test "a field takes a hundred corrections" {
+  with_server(() => {
+    office = stocked_office()
+    field = plant(office, "2027-02-08")
+    moved = `{"place":{"latitude":-13.5,"longitude":-55}}`
+    for _ in 0..100 {
+      expect office.patch(field, moved).json_at("place.latitude") == "-13.5"
+    }
+
+    expect office.patch(field, moved).status() == 409
+  })
+}
+
+test "a grower can remove a field until it has been visited" {
+  with_server(() => {
+    (office, ann) = (stocked_office(), sign_up("ann"))
+    (mistaken, visited) = (plant(ann, "2027-02-08"), plant(ann, "2027-02-08"))
+    _ = visit(office, visited, "V4", "2027-03-01")
+    expect ann.delete(mistaken).status() == 204
+    expect ann.delete(visited).status() == 409
+    expect office.delete(visited).status() == 204
+    expect agenda(office).is_empty() and agenda(office, "show=on_time").is_empty()
   })
 }
