@@ -1,33 +1,103 @@
-// Checks the built server, on real sockets and files.
+// Runs the built server on real sockets and files, with the costliest fields that it allows: 40
+// stages each, among ten stations that have a reading for every day of the season. It's killed as
+// it spreads a correction, and has to finish that when it's started again.
 import exec
 import json { Json }
 import settings
+import tasks
+import time { Date }
 import unix
 import web
 
-data Login is Json { name: Text, password: Text }
-data Joined is Json { token: Text }
-data Member is Json { name: Text }
+const field_count = 500
+const planted_on = Date { year: 2020, month: 1, day: 1 }
+const place: Str = `{"latitude":-12,"longitude":-55}`
+
+data Session is Json { token: Text }
+data Reading is Json { date: Date, low: Int, high: Int }
+data Stage is Json { code: Text, warmth: Int, visit_span: Int }
+data Reached { reached_on: Date }
+data Field is Json { id: Text, is_updating: Bool, stages: List<Reached> }
+
+fn day(number: Int) -> Date { planted_on.plus_days(number) else panic("that's a date") }
 
 // Starts the server, and waits until it says that it's ready.
 fn start() -> exec.Child {
   program = settings.program("PROGRAM") else panic("PROGRAM isn't set")
-  options = exec.Start { output: :pipe, error: :inherit, overrides: exec.any_environment() }
+  options = exec.Start {
+    output: :pipe,
+    settings: [
+      exec.EnvVar { name: "ADMIN_NAME", value: "chief" },
+      exec.EnvVar { name: "ADMIN_PASSWORD", value: "a long password" },
+    ],
+    overrides: exec.any_environment(),
+  }
+
   :started(server) = exec.start(program, options) else panic("the server didn't start")
   if Exec.stream(server, :output)?.next() is none { panic("the server didn't start") }
   server
 }
 
+fn put(api: web.Client, path: Url, body: Str) {
+  _ = api.request(path, web.Request {
+    method: "PUT",
+    body: :bytes("application/json", copy body.bytes),
+  })
+}
+
+fn upload(api: web.Client, station: Int, degrees: Int) {
+  readings = List.filled_by(1_400, at => Reading { date: day(at), low: degrees, high: degrees })
+  _ = api.post(
+    "/stations/{station}/readings",
+    :json(json.object().put("readings", readings).finish()),
+  )
+}
+
+fn stock(api: web.Client) {
+  stages = List.filled_by(40, at => Stage { code: "S{at}", warmth: 100 * (at + 1), visit_span: 50 })
+  put(
+    api,
+    "/varieties/cane",
+    `{"growing_range":{"base":10,"cap":30},"stages":` + json.encode(stages) + `}`,
+  )
+  months = List.filled(12, `{"low":15,"high":20}`).join(",")
+  for station in 0..10 {
+    put(api, "/stations/{station}", `{"place":` + place + `,"monthly_averages":[` + months + `]}`)
+    upload(api, station, 20)
+  }
+}
+
+fn plant(api: web.Client) -> Field {
+  body = json.object()
+    .put("name", "ã".repeat(200))
+    .object("place", json.object().put("latitude", -12).put("longitude", -55))
+    .put("variety", "cane")
+    .put("planted_on", planted_on)
+
+  api.post_json<Field>("/fields", body.finish())
+}
+
 fn main() {
   url = settings.url("URL") else panic("URL isn't set")
   var api = web.Client { site: web.site(url) }, server = start()
-  login = Login { name: "ann", password: "a long password" }
-  _ = api.post_json<Member>("/join", json.encode(login))
+  token = api.post_json<Session>("/login", `{"name":"chief","password":"a long password"}`).token
+  api.auth = web.bearer_from_secret(copy token, url)
+  stock(api)
+  oldest = plant(api)  // A sweep reaches this one last.
+  for _ in 1..field_count { _ = plant(api) }
+  if oldest.stages[39].reached_on != day(400) { panic("the forecast is wrong") }
 
-  // The account is really on the disk.
+  upload(api, 0, 30)
   _ = exec.stop(server, :kill, 0s)
   server = start()
-  _ = api.post_json<Joined>("/login", json.encode(login))
+  deadline = Clock.monotonic() + 50s
+  while api.get_json<Field>("/fields/{oldest.id}").is_updating {
+    if Clock.monotonic() > deadline { panic("the sweep didn't finish") }
+    _ = tasks.sleep(100ms)
+  }
+
+  corrected = api.get_json<Field>("/fields/{oldest.id}")
+  if corrected.stages[39].reached_on != day(200) { panic("the correction is lost") }
 
   // On Windows, :term is a kill.
   stopped = exec.stop(server, :term, 10s)
