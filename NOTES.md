@@ -19,3 +19,24 @@
 4. An estimate is never passed off as a measurement, or used where there is one.
 5. The window that closes soonest is first on my list, and every missed one says why.
 6. Other growers can't see or change my fields.
+
+## Other rules
+- Dates are days in Brasília. A window includes its first and last days.
+- Counting starts on the day after planting, or after the observed stage began. A field's list of
+  daily warmth always totals from planting.
+- A season is the 730 days after planting. A window that's still open then closes with it.
+- A field's stations are the ten nearest within 100 km, with ties going by code. The averages are
+  the nearest station's at any distance, so no field can be entered until there is a station.
+- A stage that wasn't observed is dated no later than a later stage that was.
+- Observations have to be in the order of their stages and within the season. Two may share a day.
+- A planting may be in the future. A reading, an observation or a visit may not.
+- An observation or a correction withdraws a stage's earlier windows only if it moves that stage's
+  window, and only from the next day. A change to a station counts as weather.
+- A visit is recorded for one stage, at most once a day. It also becomes on time if a window that's
+  announced later includes it.
+- A field is one planting, and belongs to whoever entered it. Its variety can't be swapped: remove
+  it and enter it again. Once it has a visit, only the office can remove it.
+- A planted variety's numbers can be corrected, but not its stages' codes or which have visits.
+- Temperatures are from -60 to 60 °C, to a tenth. One bad or repeated day refuses a whole upload.
+- A body may have 64 KiB (about 1,400 readings), a variety 40 stages, a grower 5,000 fields and a
+  field 100 corrections.
