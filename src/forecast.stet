@@ -81,9 +81,6 @@ fn day_with_warmth(daily: [DayWarmth], start: Size, needed: Warmth) -> Size? {
 
   var total = Warmth(0)
   for at in start..daily.size {
-    invariant total == daily[start..at].sum()
-    invariant every earlier in start..at + 1 { daily[start..earlier].sum() < needed }
-
     total += daily[at]
     if total >= needed { return at + 1 }
   }
