@@ -16,7 +16,7 @@ test "a field is seen by its grower and by agronomists, and by no other grower" 
       expect reader.get("/fields").int_at("items.size") == 1
     }
 
-    expect bo.get(field).status() == 404
+    for path in [field, "{field}/warmth"] { expect bo.get(path).status() == 404 }
     expect bo.get("/fields").int_at("items.size") == 0
   })
 }
