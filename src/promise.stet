@@ -41,32 +41,70 @@ pub type Promise {
   pub readonly announcements: List<Announcement> = [],
   pub visits: List<Visit> = [],
 }
+  // The window that replies show has been announced, and hasn't been withdrawn.
+  claim if @window is some(shown) {
+    any announced in @announcements { announced.window == shown and announced.withdrawn_on is none }
+  }
 
 pub Promise is store.Row, Equal
 
-pub fn Promise.new(grower: Str) -> Promise { Promise { grower } }
+pub fn Promise.new(grower: Str) -> Promise {
+  claim result.announcements.is_empty() and result.visits.is_empty()
+
+  Promise { grower }
+}
+
+// The day is in a window that was announced, and wasn't withdrawn before that day. Claims use this
+// in place of `covers`, so that they don't share a slip in it.
+pub spec fn Promise.counts(self, day: Date) -> Bool {
+  any announced in @announcements {
+    announced.window.opens <= day <= announced.window.closes
+      and not (announced.withdrawn_on is some(withdrawn) and withdrawn < day)
+  }
+}
 
 // Whether a visit on this day is on time.
 pub fn Promise.covers(self, day: Date) -> Bool {
+  claim result == @counts(day)
+
   @announcements.any(announced => announced.covers(day))
 }
 
-pub fn Promise.is_kept(self) -> Bool { @visits.any(visit => @covers(visit.date)) }
+pub fn Promise.is_kept(self) -> Bool {
+  claim result == any visit in @visits { @counts(visit.date) }
+
+  @visits.any(visit => @covers(visit.date))
+}
 
 pub fn Promise.announce(edit self, window: Window?, cause: Cause, today: Date) {
-  claim @window == window and @visits == old @visits
+  claim @window == window and @visits == old @visits and @grower == old @grower
+  claim if window == old @window { @announcements == old @announcements }
 
   // Corrected weather never turns a visit that was on time into a missed one.
   claim if cause is :weather and (old self).is_kept() { @is_kept() }
 
   // Weather takes back no day that was announced, and nothing takes back one that has begun.
   claim every day: Date {
-    if (old self).covers(day) and (cause is :weather or day <= today) { @covers(day) }
+    if (old self).counts(day) and (cause is :weather or day <= today) { @counts(day) }
   }
 
+  // The new window's days count, and no other day begins to.
   claim every day: Date {
-    if window != old @window and window is some(new) and new.opens <= day <= new.closes {
-      @covers(day)
+    if window is some(new) and new.opens <= day <= new.closes {
+      @counts(day)
+    } else {
+      (old self).counts(day) or not @counts(day)
+    }
+  }
+
+  // From the day after an observation or a correction moves a window, only the new one counts. An
+  // earlier withdrawal is only dated after today if the clock has been set back.
+  claim every day: Date {
+    if cause is :observation | :field_corrected | :variety_corrected
+        and window != old @window
+        and day > today
+        and (old @announcements).all(earlier => (earlier.withdrawn_on else today) < day) {
+      @counts(day) == (window is some(new) and new.opens <= day <= new.closes)
     }
   }
 
@@ -89,11 +127,26 @@ pub fn Promise.announce(edit self, window: Window?, cause: Cause, today: Date) {
 pub type Status = upcoming | due | overdue | on_time | missed | out_of_reach
 
 pub fn Promise.status(self, today: Date) -> Status {
-  claim (result is :on_time) == @visits.any(visit => @covers(visit.date))
+  claim (result is :on_time) == any visit in @visits { @counts(visit.date) }
+  claim match result {
+    :on_time => true
+    :out_of_reach => @window is none
+    :upcoming => @window is some(shown) and today < shown.opens
+    :due => @window is some(shown) and shown.opens <= today <= shown.closes
+    :overdue | :missed => @window is some(shown) and shown.closes < today
+  }
+
+  // Whoever goes on a day that the visit is due is on time.
+  claim if result is :due { @counts(today) }
 
   // Nothing is called missed while a visit could still be on time.
   claim every day: Date {
-    if result is :missed and day >= today { not @covers(day) }
+    if result is :missed and day >= today { not @counts(day) }
+  }
+
+  // Nothing stays overdue once no visit could be, so then it's missed.
+  claim if result is :overdue {
+    any day: Date { day >= today and @counts(day) }
   }
 
   if @is_kept() { return :on_time }
