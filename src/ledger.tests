@@ -1,4 +1,4 @@
-import server/scenarios
+import server/scenarios { TestClient }
 import ./scene {
   admin, maize, plant, reading, sign_up, station_at, stocked_office, upload, with_server,
 }
@@ -50,5 +50,59 @@ test "a field with no station nearby gets the nearest one's averages for each mo
     ledger = json.decode<Ledger>(ann.get("{field}/warmth?through=2027-02-01").body)
     expect ledger.days.map(day => "{day.warmth}") == ["15.00", "10.00"]
     expect ledger.estimated_days == 2
+  })
+}
+
+// Where the weather of each day up to today came from.
+fn sources(client: TestClient, field: Str) -> List<Text> {
+  ledger = json.decode<Ledger>(client.get("{field}/warmth").body)
+  ledger.days.map(day => "{day.station} {day.source.name}")
+}
+
+test "only the ten nearest stations are used, even if the eleventh alone has the day" {
+  with_server(() => {
+    office = stocked_office()
+    field = plant(office, "2027-02-27")
+
+    // "home" is the nearest, and then the codes run backward, so "s1" is tenth and "s0" eleventh.
+    for at in 0..10 {
+      _ = office.put("/stations/s{at}", station_at("-12.1{9 - at}"))
+    }
+
+    _ = upload(office, "s1", [reading("2027-02-28", "20", "30")])
+    expect upload(office, "s0", [reading("2027-03-01", "20", "30")]).status() == 204
+    expect sources(office, field) == ["s1 nearby_station", "home seasonal_average"]
+  })
+}
+
+test "stations at the same distance go by their codes, whichever was added first" {
+  with_server(() => {
+    office = stocked_office()
+    field = plant(office, "2027-02-26")
+    for at in reverse 0..10 {
+      _ = office.put("/stations/a{at}", station_at("-12"))
+      _ = upload(office, "a{at}", [reading("2027-02-27", "20", "30")])
+    }
+
+    for code in ["a9", "a4", "a7"] {
+      _ = upload(office, code, [reading("2027-02-28", "20", "30")])
+    }
+
+    expect upload(office, "home", [reading("2027-03-01", "20", "30")]).status() == 204
+    expect sources(office, field) == ["a0 measured", "a4 nearby_station", "a0 seasonal_average"]
+  })
+}
+
+test "a season has the readings of its first and last days, and none from outside it" {
+  with_server(() => {
+    office = stocked_office()
+    field = plant(office, "2023-12-31")
+    dates = ["2023-12-31", "2024-01-01", "2024-02-29", "2025-12-30", "2025-12-31"]
+    _ = upload(office, "home", List.filled_by(5, at => reading(dates[at], "{20 + 2 * at}", "30")))
+    ledger = json.decode<Ledger>(office.get("{field}/warmth").body)
+    expect ledger.days.filter(day => not day.is_estimate).map(day => "{day.date} {day.warmth}")
+      == ["2024-01-01 16.00", "2024-02-29 17.00", "2025-12-30 18.00"]
+
+    expect ledger.estimated_days == 727 and ledger.total == 7_321
   })
 }

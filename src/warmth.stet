@@ -28,6 +28,16 @@ pub fn GrowingRange.warmth_from(self, day: Temperatures) -> DayWarmth {
 }
 
 fn GrowingRange.above_base(self, temperature: Celsius) -> Warmth {
+  claim result.units
+    == 10
+      * if temperature <= @base {
+        0
+      } else if temperature >= @cap {
+        @cap.units - @base.units
+      } else {
+        temperature.units - @base.units
+      }
+
   Warmth.units((min(max(temperature, @base), @cap) - @base).units * 10)
 }
 

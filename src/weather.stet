@@ -52,10 +52,12 @@ pub fn Surroundings.on(self, date: Date) -> Day {
   claim result.date == date
   claim result.source.is_estimate == (@records.is_empty() or not @records[0].readings.has(date))
   claim match @records.first_where(record => record.readings.has(date)) {
-    some(best) =>
-      best.readings.get(date) == result.temperatures and result.source is not :seasonal_average
+    some(best) => best.readings.get(date) == result.temperatures
+      and result.source is not :seasonal_average
+      and result.station == best.station
     none => result.temperatures == @monthly_averages[date.month - 1]
       and result.source is :seasonal_average
+      and result.station == @nearest
   }
 
   for rank, record in @records {
@@ -72,6 +74,7 @@ pub fn Surroundings.on(self, date: Date) -> Day {
 pub fn Surroundings.season(self, planted_on: Date) -> List<Day> {
   claim result.size == season_days
   claim every at, day in result { day.date.day_number() == planted_on.day_number() + at + 1 }
+  claim every day in result { day == @on(day.date) }
 
   List.filled_by(season_days, at => @on(calendar.days_after(planted_on, at + 1)))
 }
