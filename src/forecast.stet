@@ -1,5 +1,7 @@
 // When a field reaches each stage. Days are numbered from planting, which is day 0, so the warmth
 // of the days after `a` and through `b` is `daily[a..b]`.
+part counting
+
 import time { Date }
 import ./calendar
 import ./field { Field }
@@ -17,6 +19,8 @@ pub data Forecast { reached: Reached?, closes: Reached? }
 // Returns a forecast for each of the field's stages, given its `season` of weather.
 pub fn for_field(field: Field, season: [Day]) -> List<Forecast> {
   require season.size == season_days, field.has_dates_in_order()
+  claim result.size == field.variety.stages.size
+  claim every at, stage in field.variety.stages { is_forecast_of(field, season, stage, result[at]) }
 
   daily = season.map(day => field.variety.growing_range.warmth_from(day.temperatures))
   List.filled_by(field.variety.stages.size, at => for_stage(field, season, daily, at))
@@ -24,6 +28,8 @@ pub fn for_field(field: Field, season: [Day]) -> List<Forecast> {
 
 fn for_stage(field: Field, season: [Day], daily: [DayWarmth], at: Size) -> Forecast {
   require at < field.variety.stages.size
+  proved require daily == daily_warmth(field, season)
+  claim is_forecast_of(field, season, field.variety.stages[at], result)
 
   // An observed stage is dated as it was seen, whatever the weather.
   claim if field.observed_on(field.variety.stages[at]) is some(seen) {
@@ -40,6 +46,9 @@ fn for_stage(field: Field, season: [Day], daily: [DayWarmth], at: Size) -> Forec
 
 // Finds when the crop has `target` warmth, counting from the last observed stage on the way there.
 fn reach(field: Field, season: [Day], daily: [DayWarmth], target: Warmth) -> Reached? {
+  proved require daily == daily_warmth(field, season)
+  claim is_reached(field, season, target, result)
+
   stages = field.variety.stages
   behind = stages.last_where(stage => stage.warmth <= target and field.observed.has(stage.code))
   ahead = stages.first_where(stage => stage.warmth > target and field.observed.has(stage.code))
