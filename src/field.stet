@@ -25,8 +25,44 @@ pub fn Field.season_ends(self) -> Date { calendar.days_after(@planted_on, weathe
 
 // Whether the observed stages follow each other, between planting and the end of the season.
 pub fn Field.has_dates_in_order(self) -> Bool {
+  claim if result {
+    every later, stage in @variety.stages {
+      every earlier in 0..later {
+        if @observed_on(@variety.stages[earlier]) is some(first)
+            and @observed_on(stage) is some(second) {
+          first <= second
+        }
+      }
+    }
+  }
+
   var dates: List<Date> = [@planted_on]
   dates.extend(@variety.stages.filter_map(stage => @observed_on(stage)))
   dates.push(@season_ends())
+  proof observed_dates_keep_order(self, @variety.stages)
+  spec seen = @variety.stages.filter_map(stage => @observed_on(stage))
+  prove every at, date in seen { dates[at + 1] == date }
   dates.is_sorted()
+}
+
+proof fn observed_dates_keep_order(field: Field, stages: [Stage]) {
+  spec dates = stages.filter_map(stage => field.observed_on(stage))
+  claim every stage in stages {
+    if field.observed_on(stage) is some(seen) { dates.has(seen) }
+  }
+
+  claim if every j in 0..dates.size {
+    every i in 0..j { dates[i] <= dates[j] }
+  } {
+    every later, stage in stages {
+      every earlier in 0..later {
+        if field.observed_on(stages[earlier]) is some(first)
+            and field.observed_on(stage) is some(second) {
+          first <= second
+        }
+      }
+    }
+  }
+
+  if stages.size > 0 { observed_dates_keep_order(field, stages[..stages.size - 1]) }
 }
