@@ -9,6 +9,8 @@ import ./promise { Cause, Promise, Window }
 import ./state { State }
 
 pub fn plan(edit state: State, id: Str, field: Field, cause: Cause, today: Date) {
+  claim state.forecasts.row(id) == forecast.for_field(field, (old state).season_of(field))
+
   forecasts = forecast.for_field(field, state.season_of(field))
   for at, stage in field.variety.stages {
     if stage.visit_span is none { continue }
@@ -59,5 +61,10 @@ fn save(edit state: State, id: Str, field: Field, cause: Cause, today: Date) {
 }
 
 fn window_of(expected: Forecast) -> Window? {
+  claim match (expected.reached, expected.closes) {
+    (some(opens), some(closes)) => result?.opens == opens.on and result?.closes == closes.on
+    else => result is none
+  }
+
   Window { opens: try expected.reached?.on, closes: try expected.closes?.on }
 }

@@ -40,6 +40,15 @@ pub data VisitView {
 }
 
 pub fn field(state: State, viewer: Viewer, id: Str, today: Date) -> FieldView {
+  // Each stage is shown with the date of its saved forecast, and with its mark.
+  claim if succeeds {
+    state.forecasts.row(id) is some(saved) and every at, stage in result.stages {
+      at < saved.size
+        and stage.reached_on == saved[at].reached?.on
+        and stage.is_estimate != (saved[at].reached?.is_estimate == false)
+    }
+  }
+
   found = access.find_field(state, viewer, id)
   forecasts = state.forecasts.get(id) else panic("a field is planned as it's entered")
   var stages = List<StageView>()
@@ -99,6 +108,13 @@ pub fn listed_visit(state: State, viewer: Viewer, id: Str, stage: Str, today: Da
 }
 
 fn visit(promised: Promise, expected: Forecast, today: Date) -> VisitView {
+  claim result.status == promised.status(today) and result.window == promised.window
+  claim (result.missed is not none) == (result.status is :missed)
+
+  // A window is an estimate unless both of its ends are known not to be.
+  claim result.is_estimate
+    != (expected.reached?.is_estimate == false and expected.closes?.is_estimate == false)
+
   VisitView {
     status: promised.status(today),
     window: promised.window,

@@ -1,8 +1,8 @@
 import tasks
-import server/scenarios { day, power_loss, start, wait }
+import server/scenarios { TestClient, day, power_loss, start, wait }
 import ./scene {
-  agenda, hire, maize, observe, plant, set_weather, sign_up, stocked_office, upload_ten_days, visit,
-  wait_for_forecasts, with_server,
+  agenda, hire, maize, observe, plant, reading, station_at, upload, set_weather, sign_up,
+  stocked_office, upload_ten_days, visit, wait_for_forecasts, with_server,
 }
 
 with scenarios
@@ -42,6 +42,39 @@ test "a stage that the season is too cold for is listed last, with no window" {
     expect ann.get(field).json_at("stages.0")
       == `{"code":"VE","reached_on":"2027-02-15","is_observed":false,"is_estimate":true}`
   })
+}
+
+test "a window that opens on measured days and closes on estimated ones is an estimate" {
+  with_server(() => {
+    office = stocked_office()
+    field = plant(office, "2027-02-18")
+    set_weather(office, "30")
+    wait(day)
+    expect agenda(office)[0] == "north V4 2027-02-28 2027-03-04 due"
+    expect estimate_marks(office, field) == "stage false, window true, listed true"
+
+    // The last day is first filled from a neighbor, and then measured.
+    _ = office.put("/stations/near", station_at("-12.2"))
+    _ = upload(office, "home", [reading("2027-03-01", "30", "30")])
+    _ = upload(office, "near", [reading("2027-03-02", "30", "30")])
+    expect estimate_marks(office, field) == "stage false, window true, listed true"
+    expect agenda(office)[0] == "north V4 2027-02-28 2027-03-02 due"
+    _ = upload(office, "home", [reading("2027-03-02", "30", "30")])
+    expect estimate_marks(office, field) == "stage false, window false, listed false"
+
+    _ = office.delete("/stations/home/readings/2027-02-19")
+    expect estimate_marks(office, field) == "stage true, window true, listed true"
+  })
+}
+
+// Whether V4 and its window are marked as estimates, in the field and in the list of visits.
+fn estimate_marks(client: TestClient, field: Str) -> Text {
+  wait_for_forecasts(client)
+  shown = client.get(field)
+  (stage, window) =
+    (shown.json_at("stages.1.is_estimate"), shown.json_at("stages.1.visit.is_estimate"))
+  listed = client.get("/visits").json_at("items.0.visit.is_estimate")
+  "stage {stage}, window {window}, listed {listed}"
 }
 
 test "corrected weather leaves a visit on time, whether it's recorded before or after" {
