@@ -15,6 +15,8 @@ import ./accounts
 import ./fields
 import ./ledger
 import ./observations
+import ./planning
+import ./promise
 import ./role { Role }
 import ./state { database }
 import ./stations
@@ -24,6 +26,9 @@ import ./visits
 
 // A route can only look inside a stored field by saying who is asking.
 claim never uses private_rows.read_as except [access.read_field, sweep.run, state.State.rules]
+
+// A stored field's windows are only moved by the functions that apply pending weather first.
+claim never uses promise.Promise.announce except [planning.catch_up, planning.revise, fields.create]
 
 fn add_routes(edit router: http.Router<Text>) {
   accounts.add_routes(edit router)

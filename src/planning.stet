@@ -10,6 +10,7 @@ import ./state { State }
 
 pub fn plan(edit state: State, id: Str, field: Field, cause: Cause, today: Date) {
   claim state.forecasts.row(id) == forecast.for_field(field, (old state).season_of(field))
+  claim if cause is :weather { keeps_every_day(old state, state) }
 
   forecasts = forecast.for_field(field, state.season_of(field))
   for at, stage in field.variety.stages {
@@ -26,6 +27,14 @@ pub fn plan(edit state: State, id: Str, field: Field, cause: Cause, today: Date)
 // Brings a field up to date with the office's data, and returns it. The weather is applied by
 // itself first, so that what it moves is never put down to a cause that withdraws windows.
 pub fn catch_up(edit state: State, id: Str, field: Field, today: Date) -> Field {
+  claim if (old state).varieties.row(field.variety_code) == field.variety {
+    keeps_every_day(old state, state)
+  }
+
+  claim before plan(_, planned, _, reason, _) {
+    reason is :weather or plan(id: planned, field: field, cause: :weather) returned _
+  }
+
   plan(edit state, id, field, :weather, today)
   variety = state.varieties.get(field.variety_code) else panic("a variety is never removed")
   current = Field { ..field, variety }
@@ -42,6 +51,11 @@ pub fn revise(
   today: Date,
   change: fn(edit Field),
 ) {
+  // The weather is applied to the field as it was, before any window is put down to another cause.
+  claim before plan(_, planned, _, reason, _) {
+    reason is :weather or plan(id: planned, field: field, cause: :weather) returned _
+  }
+
   var revised = catch_up(edit state, id, field, today)
   change(edit revised)
   if not revised.has_dates_in_order() {
@@ -67,4 +81,14 @@ fn window_of(expected: Forecast) -> Window? {
   }
 
   Window { opens: try expected.reached?.on, closes: try expected.closes?.on }
+}
+
+// Whatever day counted for a visit still does, whether or not a visit is recorded for it yet.
+spec fn keeps_every_day(before: State, after: State) -> Bool {
+  every key: (Text, Text) {
+    if before.promises.row(key) is some(was) {
+      after.promises.row(key) is some(now)
+        and every day: Date { now.counts(day) or not was.counts(day) }
+    }
+  }
 }

@@ -1,0 +1,82 @@
+// Changes that reach a field while corrected weather is still on its way there.
+import json
+import server/scenarios { TestClient, day, set_disk_fault, wait }
+import ./scene {
+  maize, observe, plant, stocked_office, upload_ten_days, visit, wait_for_forecasts, with_server,
+}
+
+with scenarios
+
+// Makes a change before the sweep has reached the oldest field, and returns that field. Its V4 was
+// announced for February 28 to March 4, and the new weather puts that ten days later.
+fn before_the_sweep(office: TestClient, change: fn(Str)) -> Text {
+  field = plant(office, "2027-02-08")
+  for _ in 0..100 { _ = plant(office, "2027-02-08") }
+  set_disk_fault(:slow(100ms))
+  expect upload_ten_days(office, "10").status() == 204
+  change(field)
+
+  // The sweep goes newest first, and hasn't got to the next oldest field either.
+  expect office.get("/fields?limit=100").int_at("items.99.stages.1.visit.announced.size") == 1
+  set_disk_fault(:ok)
+  wait_for_forecasts(office)
+  field
+}
+
+fn announced(client: TestClient, field: Str) -> List<Text> {
+  listed = client.get(field).json_at("stages.1.visit.announced")
+  json.decode<List<promise.Announcement>>(listed).map(it => {
+    standing = if it.withdrawn_on is none { "stands" } else { "withdrawn" }
+    "{it.window.opens} {it.cause.name} {standing}"
+  })
+}
+
+type Change = observation | field_corrected | variety_corrected
+
+test "a change that moves nothing itself doesn't withdraw what pending weather moves" {
+  change = each(Change.all)
+  with_server(() => {
+    office = stocked_office()
+    field = before_the_sweep(office, path => {
+      reply = match change {
+        :observation => observe(office, path, "VE", "2027-02-13")
+        :field_corrected => office.patch(path, `{"place":{"latitude":-12.1,"longitude":-55}}`)
+        :variety_corrected => office.put("/varieties/maize", maize.replace("600", "700"))
+      }
+
+      expect reply.status() == 200
+    })
+
+    expect announced(office, field)
+      == ["2027-02-28 field_entered stands", "2027-03-10 weather stands"]
+    wait(day * 20)
+    expect visit(office, field, "V4", "2027-03-04").text_at("visit.status") == "on_time"
+  })
+}
+
+test "a change that does move a window is announced after the pending weather" {
+  change = each(Change.all)
+  with_server(() => {
+    office = stocked_office()
+    field = before_the_sweep(office, path => {
+      reply = match change {
+        :observation => observe(office, path, "VE", "2027-02-15")
+        :field_corrected => office.patch(path, `{"planted_on":"2027-02-10"}`)
+        :variety_corrected => office.put("/varieties/maize", maize.replace("200", "220"))
+      }
+
+      expect reply.status() == 200
+    })
+
+    expect announced(office, field) == [
+      "2027-02-28 field_entered withdrawn",
+      "2027-03-10 weather withdrawn",
+      "2027-03-12 {change.name} stands",
+    ]
+
+    // The first window was withdrawn on March 1, and these visits are only recorded long after.
+    wait(day * 20)
+    expect visit(office, field, "V4", "2027-03-02").text_at("visit.status") == "missed"
+    expect visit(office, field, "V4", "2027-03-01").text_at("visit.status") == "on_time"
+  })
+}
