@@ -10,10 +10,13 @@ import ./state { State }
 
 pub fn plan(edit state: State, id: Str, field: Field, cause: Cause, today: Date) {
   claim state.forecasts.row(id) == forecast.for_field(field, (old state).season_of(field))
+  claim only_announces(old state, state, id, today)
   claim if cause is :weather { keeps_every_day(old state, state) }
 
   forecasts = forecast.for_field(field, state.season_of(field))
   for at, stage in field.variety.stages {
+    invariant only_announces(old state, state, id, today)
+
     if stage.visit_span is none { continue }
     saved = state.promises.get((id, stage.code))
     var promised = saved else Promise(state.grower_of(id))
@@ -27,6 +30,17 @@ pub fn plan(edit state: State, id: Str, field: Field, cause: Cause, today: Date)
 // Brings a field up to date with the office's data, and returns it. The weather is applied by
 // itself first, so that what it moves is never put down to a cause that withdraws windows.
 pub fn catch_up(edit state: State, id: Str, field: Field, today: Date) -> Field {
+  claim only_announces(old state, state, id, today)
+  claim (old state).varieties.row(field.variety_code) is some(latest)
+    and identical(result, Field { ..field, variety: latest })
+  claim state.fields.differs_only_at((old state).fields, id)
+  claim if result.variety == field.variety {
+    identical(state.fields, (old state).fields)
+  } else {
+    (old state).fields.row(id) is some(was)
+      and identical(state.fields.row(id), some(Private(was.owner, result)))
+  }
+
   claim if (old state).varieties.row(field.variety_code) == field.variety {
     keeps_every_day(old state, state)
   }
@@ -69,6 +83,8 @@ pub fn revise(
 }
 
 fn save(edit state: State, id: Str, field: Field, cause: Cause, today: Date) {
+  claim only_announces(old state, state, id, today)
+
   grower = state.grower_of(id)
   state.fields.put(id, Private(grower, field))
   plan(edit state, id, field, cause, today)
@@ -90,5 +106,17 @@ spec fn keeps_every_day(before: State, after: State) -> Bool {
       after.promises.row(key) is some(now)
         and every day: Date { now.counts(day) or not was.counts(day) }
     }
+  }
+}
+
+// Only this field's promises have changed, and each still has its visits and its announcements.
+spec fn only_announces(before: State, after: State, id: Str, today: Date) -> Bool {
+  every key: (Text, Text) {
+    (key.0 == id or after.promises.row(key) == before.promises.row(key))
+      and if before.promises.row(key) is some(was) {
+        after.promises.row(key) is some(now)
+          and now.visits == was.visits
+          and now.keeps_record_of(was, today)
+      }
   }
 }

@@ -27,6 +27,12 @@ fn Announcement.covers(self, day: Date) -> Bool {
   @window.opens <= day <= @window.closes and day <= (@withdrawn_on else day)
 }
 
+// Whether this is `earlier` as it was, or else withdrawn today.
+fn Announcement.follows(self, earlier: Announcement, today: Date) -> Bool {
+  self == earlier
+    or (earlier.withdrawn_on is none and self == Announcement { ..earlier, withdrawn_on: today })
+}
+
 fn Announcement.has_day_left(self, today: Date) -> Bool {
   @covers(if today < @window.opens { @window.opens } else { today })
 }
@@ -76,9 +82,24 @@ pub fn Promise.is_kept(self) -> Bool {
   @visits.any(visit => @covers(visit.date))
 }
 
+// Whether all that `earlier` had announced is still on record, and is at most withdrawn today.
+pub fn Promise.keeps_record_of(self, earlier: Promise, today: Date) -> Bool {
+  earlier.announcements.size <= @announcements.size
+    and every at, announced in earlier.announcements {
+      @announcements[at].follows(announced, today)
+    }
+}
+
+// While the record is kept, a visit that has been made is on time however much later it's entered.
+pub proof fn past_days_still_count(was: Promise, now: Promise, today: Date, day: Date) {
+  require now.keeps_record_of(was, today), day <= today, was.counts(day)
+  claim now.counts(day)
+}
+
 pub fn Promise.announce(edit self, window: Window?, cause: Cause, today: Date) {
   claim @window == window and @visits == old @visits and @grower == old @grower
   claim if window == old @window { @announcements == old @announcements }
+  claim @keeps_record_of(old self, today)
 
   // Corrected weather never turns a visit that was on time into a missed one.
   claim if cause is :weather and (old self).is_kept() { @is_kept() }

@@ -95,6 +95,17 @@ fn State.has_same_office_data(self, before: State) -> Bool {
     and @readings.all_changes(before.readings, (_, was, now) => was == now)
 }
 
+// A sweep has no caller, and only brings the field's copy of its variety up to date.
+pub fn is_swept(
+  was: Private<Field>,
+  now: Private<Field>?,
+  varieties: store.Table<Text, Variety>,
+) -> Bool {
+  unchanged = was.read(private_rows.read_as(was.owner)) else panic("an owner can read their row")
+  variety = varieties.get(unchanged.variety_code) else return false
+  now == Private(was.owner, Field { ..unchanged, variety })
+}
+
 pub State is saved_state.Stored {
   keeps_members = true
 
@@ -114,16 +125,13 @@ pub State is saved_state.Stored {
 
     by_grower = fields.all_changes(before.fields, (_, old_row, new_row) => {
       was = old_row else return true
-      if was.owner == tx.user_id or tx.role >= Role.agronomist.rank { return true }
-
-      // A sweep has no caller, and only brings the field's copy of its variety up to date.
-      unchanged =
-        was.read(private_rows.read_as(was.owner)) else panic("an owner can read their row")
-      variety = varieties.get(unchanged.variety_code) else return false
-      new_row == Private(was.owner, Field { ..unchanged, variety })
+      was.owner == tx.user_id
+        or tx.role >= Role.agronomist.rank
+        or is_swept(was, new_row, varieties)
     })
 
-    tx.guard_rule("a grower changes only their own fields", by_grower)
+    kept_by_grower = tx.keeps_rule("a grower changes only their own fields", by_grower)
+    proved require kept_by_grower
 
     // A visit is only dated after today if the clock has been set back.
     stays_on_time = promises.all_changes(before.promises, (_, old_row, new_row) => {
@@ -134,7 +142,18 @@ pub State is saved_state.Stored {
       )
     })
 
-    tx.guard_rule("a visit that was on time stays on time", stays_on_time)
+    kept_stays_on_time = tx.keeps_rule("a visit that was on time stays on time", stays_on_time)
+    proved require kept_stays_on_time
+
+    // This protects the visits that have been made, but aren't recorded yet.
+    on_record = promises.all_changes(before.promises, (key, old_row, new_row) => {
+      was = old_row else return true
+      now = new_row else return not fields.has(key.0)
+      now.keeps_record_of(was, calendar.date_at(tx.now))
+    })
+
+    kept_on_record = tx.keeps_rule("an announced window stays on record", on_record)
+    proved require kept_on_record
 
     visits_stay = promises.all_changes(before.promises, (_, old_row, new_row) => {
       was = old_row else return true
@@ -144,7 +163,8 @@ pub State is saved_state.Stored {
     tx.guard_rule("only the office removes a visit", visits_stay or tx.role >= Role.office.rank)
 
     true_owner = fields.all_new_values(before.fields, row => row.owner, id => id == tx.user_id)
-    tx.guard_rule("a field belongs to whoever entered it", true_owner)
+    kept_true_owner = tx.keeps_rule("a field belongs to whoever entered it", true_owner)
+    proved require kept_true_owner
 
     tx.guard_rule(
       "a grower has at most 5,000 fields",

@@ -19,10 +19,12 @@ fn field_of(grower: Str, name: Str) -> Private<Field> {
   Private(grower, Field { name, place, variety_code: "maize", variety: maize(), planted_on: day })
 }
 
-// Whether the rules allow this edit, when Ann has one field, which was visited on time.
-fn is_allowed(user_id: Str, held: Role, make_edit: fn(edit State)) -> Bool {
+// The first rule that this edit breaks. Ann has one field, which was visited on time for V4, and
+// has no visit for R1.
+fn broken_rule(user_id: Str, held: Role, make_edit: fn(edit State)) -> Text? {
   var before = State {}, promised = Promise("ann")
   promised.announce(Window { opens: day, closes: day }, :field_entered, day)
+  before.promises.put(("f", "R1"), promised)
   promised.visits.push(Visit { date: day, recorded_by: "ana" })
   before.varieties.put("maize", maize())
   before.fields.put("f", field_of("ann", "north"))
@@ -31,7 +33,11 @@ fn is_allowed(user_id: Str, held: Role, make_edit: fn(edit State)) -> Bool {
   var after = copy before, tx = saved_state.fake_tx(user_id, day.start_of_day() + 12h, held.rank)
   make_edit(edit after)
   saved_state.run_rules(before, after, edit tx)
-  tx.broken_rule is none
+  tx.broken_rule.map(rule => "{rule.text()}")
+}
+
+fn is_allowed(user_id: Str, held: Role, make_edit: fn(edit State)) -> Bool {
+  broken_rule(user_id, held, make_edit) is none
 }
 
 test "only the office supplies varieties and weather, or removes a visit" {
@@ -39,7 +45,12 @@ test "only the office supplies varieties and weather, or removes a visit" {
   mild = Temperatures { low: 15, high: 25 }
   expect is_allowed("ana", held, state => state.varieties.put("other", maize())) == expected
   expect is_allowed("ana", held, state => state.readings.put(("home", day), mild)) == expected
-  expect is_allowed("ana", held, state => state.promises.remove(("f", "V4"))) == expected
+  expect is_allowed("ana", held, remove_field) == expected
+}
+
+fn remove_field(edit state: State) {
+  state.fields.remove("f")
+  _ = state.promises.remove_range(:under("f"))
 }
 
 test "a grower changes only their own fields, and can't give one away" {
@@ -53,7 +64,21 @@ test "a grower changes only their own fields, and can't give one away" {
 test "a visit that was on time stays on time" {
   var forgetful = Promise("ann")
   forgetful.visits.push(Visit { date: day, recorded_by: "ana" })
-  expect not is_allowed("chief", :admin, state => state.promises.put(("f", "V4"), forgetful))
+  expect broken_rule("chief", :admin, state => state.promises.put(("f", "V4"), forgetful))
+    == "a visit that was on time stays on time"
+}
+
+fn withdraw(edit state: State, on: Date) {
+  _ = state.promises.update(("f", "R1"), promised => promised.announce(none, :observation, on))
+}
+
+test "a window with no visit yet can't be forgotten, or withdrawn as of an earlier day" {
+  rule = "an announced window stays on record"
+  expect broken_rule("chief", :admin, state => state.promises.put(("f", "R1"), Promise("ann")))
+    == rule
+  expect broken_rule("chief", :admin, state => state.promises.remove(("f", "R1"))) == rule
+  expect broken_rule("chief", :admin, state => withdraw(edit state, calendar.days_after(day, -1)))
+    == rule
 }
 
 test "a grower has at most 5,000 fields" {

@@ -5,7 +5,7 @@ import server/private_rows
 import server/saved_state { Tx }
 import ./calendar
 import ./planning
-import ./state { State, Sweep, database }
+import ./state { State, Sweep, database, is_swept }
 
 const batch_size = 20
 
@@ -22,10 +22,28 @@ fn step(edit state: State, edit tx: Tx, key: Str) {
   }
 
   batch = left.reversed().limit(batch_size).to_list()
-  for (id, stored) in batch {
+  today = calendar.date_at(tx.now)
+  for done, (id, stored) in batch {
+    invariant every promise_key: (Text, Text) {
+      if (old state).promises.row(promise_key) is some(was) {
+        state.promises.row(promise_key) is some(now) and now.keeps_record_of(was, today)
+      }
+    }
+
+    invariant every field_id: Text {
+      if (old state).fields.row(field_id) is some(was) {
+        identical(state.fields.row(field_id), some(was))
+          or is_swept(was, state.fields.row(field_id), state.varieties)
+      }
+    }
+
+    invariant every at in done..batch.size {
+      identical(state.fields.row(batch[at].0), some(batch[at].1))
+    }
+
     field =
       stored.read(private_rows.read_as(stored.owner)) else panic("an owner can read their row")
-    _ = planning.catch_up(edit state, id, field, calendar.date_at(tx.now))
+    _ = planning.catch_up(edit state, id, field, today)
   }
 
   due = sweep.due + 1ms
