@@ -23,6 +23,11 @@ pub fn Field.observed_on(self, stage: Stage) -> Date? { @observed.get(stage.code
 
 pub fn Field.season_ends(self) -> Date { calendar.days_after(@planted_on, weather.season_days) }
 
+// Whether the two differ in nothing that a forecast is made from.
+pub fn Field.grows_like(self, other: Field) -> Bool {
+  self == Field { ..other, name: @name, corrections: @corrections }
+}
+
 // Whether the observed stages follow each other, between planting and the end of the season.
 pub fn Field.has_dates_in_order(self) -> Bool {
   claim if result {

@@ -90,6 +90,15 @@ pub fn Promise.keeps_record_of(self, earlier: Promise, today: Date) -> Bool {
     }
 }
 
+// Whether all that `earlier` had announced is exactly as it was.
+pub fn Promise.only_adds_to(self, earlier: Promise) -> Bool {
+  claim every day: Date {
+    if result and earlier.counts(day) { @counts(day) }
+  }
+
+  @announcements.first_items(earlier.announcements.size) == earlier.announcements
+}
+
 // While the record is kept, a visit that has been made is on time however much later it's entered.
 pub proof fn past_days_still_count(was: Promise, now: Promise, today: Date, day: Date) {
   require now.keeps_record_of(was, today), day <= today, was.counts(day)

@@ -95,13 +95,17 @@ fn State.has_same_office_data(self, before: State) -> Bool {
     and @readings.all_changes(before.readings, (_, was, now) => was == now)
 }
 
+fn opened(stored: Private<Field>) -> read Field {
+  stored.read(private_rows.read_as(stored.owner)) else panic("an owner can read their row")
+}
+
 // A sweep has no caller, and only brings the field's copy of its variety up to date.
 pub fn is_swept(
   was: Private<Field>,
   now: Private<Field>?,
   varieties: store.Table<Text, Variety>,
 ) -> Bool {
-  unchanged = was.read(private_rows.read_as(was.owner)) else panic("an owner can read their row")
+  unchanged = opened(was)
   variety = varieties.get(unchanged.variety_code) else return false
   now == Private(was.owner, Field { ..unchanged, variety })
 }
@@ -154,6 +158,15 @@ pub State is saved_state.Stored {
 
     kept_on_record = tx.keeps_rule("an announced window stays on record", on_record)
     proved require kept_on_record
+
+    not_by_weather = promises.all_changes(before.promises, ((id, _), old_row, new_row) => {
+      (some(was), some(now)) = (old_row, new_row) else return true
+      if now.only_adds_to(was) { return true }
+      (some(earlier), some(revised)) = (before.fields.get(id), fields.get(id)) else return false
+      not opened(revised).grows_like(opened(earlier))
+    })
+
+    tx.guard_rule("weather alone withdraws no window", not_by_weather)
 
     visits_stay = promises.all_changes(before.promises, (_, old_row, new_row) => {
       was = old_row else return true

@@ -14,9 +14,9 @@ fn maize() -> Variety {
   }
 }
 
-fn field_of(grower: Str, name: Str) -> Private<Field> {
+fn field_of(grower: Str, name: Str, planted_on: Date = day) -> Private<Field> {
   place = Place { latitude: 0.0, longitude: 0.0 }
-  Private(grower, Field { name, place, variety_code: "maize", variety: maize(), planted_on: day })
+  Private(grower, Field { name, place, variety_code: "maize", variety: maize(), planted_on })
 }
 
 // The first rule that this edit breaks. Ann has one field, which was visited on time for V4, and
@@ -79,6 +79,19 @@ test "a window with no visit yet can't be forgotten, or withdrawn as of an earli
   expect broken_rule("chief", :admin, state => state.promises.remove(("f", "R1"))) == rule
   expect broken_rule("chief", :admin, state => withdraw(edit state, calendar.days_after(day, -1)))
     == rule
+}
+
+test "a window is only withdrawn along with a change to how its field grows" {
+  rule = "weather alone withdraws no window"
+  expect broken_rule("chief", :admin, state => withdraw(edit state, day)) == rule
+  for planted_on in [day, calendar.days_after(day, -1)] {
+    broken = broken_rule("ann", :grower, state => {
+      state.fields.put("f", field_of("ann", "east", planted_on))
+      withdraw(edit state, day)
+    })
+
+    expect broken == if planted_on == day { some(rule) } else { none }
+  }
 }
 
 test "a grower has at most 5,000 fields" {
