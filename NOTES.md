@@ -34,6 +34,9 @@
   window, and only from the next day. A change to a station counts as weather.
 - A visit is recorded for one stage, at most once a day. It also becomes on time if a window that's
   announced later includes it.
+- A missed visit gets the first reason that fits: no window was announced before it was over; the
+  last that was got withdrawn, on a day that cut a window short; a visit was late; one was early;
+  nobody came.
 - A field is one planting, and belongs to whoever entered it. Its variety can't be swapped: remove
   it and enter it again. Once it has a visit, only the office can remove it.
 - A planted variety's numbers can be corrected, but not its stages' codes or which have visits.

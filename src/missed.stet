@@ -8,20 +8,25 @@ pub data Explanation { reason: Reason, message: Text }
 
 pub fn explain(promised: Promise, today: Date) -> Explanation? {
   claim (result is not none) == (promised.status(today) is :missed)
-  claim if result?.reason == :not_visited { promised.visits.is_empty() }
+  claim if result is some(given) {
+    promised.window is some(window) and is_true_of(given.reason, promised, window)
+  }
+
+  // An agronomist is never blamed without having had a window to keep.
+  claim if result?.reason is some(:not_visited | :visited_early | :visited_late) {
+    any announced in promised.announcements { ran_its_course(announced) }
+  }
 
   if promised.status(today) is not :missed { return none }
   window = promised.window else panic("only a window can be missed")
   span = "{window.opens} to {window.closes}"
-  if promised.announcements.all(announced => announced.made_on > announced.window.closes) {
+  last_in_time = promised.announcements.find_last_where(it => it.made_on <= it.window.closes) else {
     message = "The window of {span} was over before it could be announced."
     return Explanation { reason: :announced_too_late, message }
   }
 
-  if move_into_past(promised, window) is some(move) {
-    message =
-      "On {move.made_on}, {move.cause.phrase} moved the window into the past. It is now {span}."
-    return Explanation { reason: :window_moved, message }
+  if move_into_past(promised.announcements, last_in_time) is some(move) {
+    return Explanation { reason: :window_moved, message: "{move} It is now {span}." }
   }
 
   dates = promised.visits.map(visit => visit.date)
@@ -44,16 +49,41 @@ pub fn explain(promised: Promise, today: Date) -> Explanation? {
   Explanation { reason: :not_visited, message: "No visit was recorded for the window of {span}." }
 }
 
-// The announcement that took back a window which still had days to run, and left none in its place.
-fn move_into_past(promised: Promise, window: Window) -> Announcement? {
-  move = try promised.announcements.last_where(announced => announced.cause.withdraws)
-  cut_one_short = promised.announcements.any(earlier => {
-    earlier.withdrawn_on == move.made_on and earlier.window.closes > move.made_on
-  })
+// Says what took back a window that still had days to run, if it left none in its place. No
+// announcement after `last_in_time` was made before its window was over.
+fn move_into_past(announcements: [Announcement], last_in_time: Size) -> Text? {
+  on = try announcements[last_in_time].withdrawn_on
+  if not announcements.any(earlier => earlier.withdrawn_on == on and earlier.window.closes > on) {
+    return none
+  }
 
-  if cut_one_short and window.closes < move.made_on and move.window.closes < move.made_on {
-    move
-  } else {
-    none
+  // A move out of the season's reach announces nothing, so its cause isn't on record.
+  move = announcements[last_in_time + 1..].first_where(
+    later => later.cause.withdraws and later.made_on == on
+  ) else return "On {on}, the window was withdrawn, and the next came too late."
+  "On {on}, {move.cause.phrase} moved the window into the past."
+}
+
+// The window was announced before it was over, and counted until it closed.
+spec fn ran_its_course(announced: Announcement) -> Bool {
+  announced.made_on <= announced.window.closes
+    and not (announced.withdrawn_on is some(on) and on < announced.window.closes)
+}
+
+spec fn is_true_of(reason: Reason, promised: Promise, window: Window) -> Bool {
+  match reason {
+    :announced_too_late => every announced in promised.announcements {
+      announced.window.closes < announced.made_on
+    }
+    :window_moved => (any announced in promised.announcements {
+      announced.withdrawn_on is some(on) and on < announced.window.closes
+    })
+      and promised.announcements.last_where(
+        announced => announced.made_on <= announced.window.closes
+      )?.withdrawn_on is not none
+    :visited_late => any visit in promised.visits { visit.date > window.closes }
+    :visited_early => not promised.visits.is_empty()
+      and every visit in promised.visits { visit.date < window.opens }
+    :not_visited => promised.visits.is_empty()
   }
 }

@@ -1,4 +1,5 @@
 import server/scenarios { TestClient, day, wait }
+import ./promise { Cause, Visit }
 import ./scene { observe, plant, stocked_office, visit, with_server }
 
 with scenarios
@@ -39,4 +40,80 @@ test "a crop that's found past its stage says what moved the window" {
       == "window_moved: On 2027-03-01, a change to the observed stages moved the "
         + "window into the past. It is now 2027-02-27 to 2027-02-27."
   })
+}
+
+test "correcting the observation that moved a window doesn't put the blame on the agronomist" {
+  with_server(() => {
+    office = stocked_office()
+    field = plant(office, "2027-02-15")
+    _ = observe(office, field, "R1", "2027-02-27")
+    wait(day)
+    _ = observe(office, field, "R1", "2027-02-26")
+    expect why(office)
+      == "window_moved: On 2027-03-01, a change to the observed stages moved the "
+        + "window into the past. It is now 2027-02-26 to 2027-02-26."
+  })
+}
+
+fn march(number: Int) -> Date { Date.of(2027, 3, number) else panic("March has that day") }
+
+// Each move is the day of March that it was made on, its cause, and its window's first and last
+// days.
+fn explained(moves: [(Int, Cause, (Int, Int)?)], visits: [Int] = []) -> Explanation {
+  var promised = Promise("ann")
+  for (on, cause, days) in moves {
+    window = days.map(((first, last)) => Window { opens: march(first), closes: march(last) })
+    promised.announce(window, cause, march(on))
+  }
+
+  promised.visits = visits.map(on => Visit { date: march(on), recorded_by: "ana" })
+  explain(promised, march(31)) else panic("it wasn't missed")
+}
+
+const entered: (Int, Cause, (Int, Int)?) = (1, :field_entered, (10, 14))
+
+test "a window stays moved, whatever shifts it within the past" {
+  explanation =
+    explained([entered, (8, :observation, (3, 6)), (each(10, 20), each(Cause.all), (5, 9))])
+  expect explanation.reason == :window_moved
+  expect explanation.message.starts_with("On 2027-03-08, a change to the observed stages")
+}
+
+test "of two moves on one day, the one that put the window in the past is named" {
+  expect explained([entered, (8, :field_corrected, (3, 6)), (8, :observation, (2, 5))]).message
+    .contains("a correction to the field")
+  expect explained([entered, (8, :field_corrected, (20, 24)), (8, :observation, (2, 5))]).message
+    .contains("the observed stages")
+}
+
+test "a window that's withdrawn as out of reach, and comes back when it's over, was moved" {
+  explanation =
+    explained([entered, (5, :variety_corrected, none), (20, :variety_corrected, (10, 14))])
+  expect explanation == Explanation {
+    reason: :window_moved,
+    message: "On 2027-03-05, the window was withdrawn, and the next came too late. It is now 2027-03-10 to 2027-03-14.",
+  }
+}
+
+test "a move is only the reason if it cut a window short, and no other came in time" {
+  expect explained([entered, (13, :observation, (3, 6))]).reason == :window_moved
+  expect explained([entered, (14, :observation, (3, 6))]).reason == :not_visited
+  expect explained([entered, (8, :observation, (3, 8))]).reason == :not_visited
+  expect explained([entered, (8, :weather, (3, 6))]).reason == :not_visited
+  expect explained([
+    entered,
+    (8, :observation, (3, 6)),
+    (9, :weather, (9, 12)),
+    (13, :weather, (3, 6)),
+  ]).reason == :not_visited
+}
+
+test "a window that's announced on its last day isn't too late" {
+  expect explained([(14, :field_entered, (10, 14))]).reason == :not_visited
+  expect explained([(15, :field_entered, (10, 14))], [16]).reason == :announced_too_late
+}
+
+test "of several visits, the first late one is named, or else the last early one" {
+  expect explained([entered], [20, 9, 16, 25]).message.contains("2027-03-16 was 2 days after")
+  expect explained([entered], [3, 7, 5]).message.contains("2027-03-07 was 3 days before")
 }
