@@ -68,7 +68,22 @@ pub fn plant(grower: TestClient, planted_on: Str, name: Str = "north") -> Text {
 
 // A line for each visit in a list.
 pub fn agenda(client: TestClient, query: Str = "") -> List<Text> {
-  reply = client.get("/visits?{query}")
+  lines_in(client.get("/visits?{query}"))
+}
+
+// The same, following `next` through every page.
+pub fn paged_agenda(client: TestClient, show: Str, limit: Int) -> List<Text> {
+  var lines = List<Text>(), from = ""
+  loop {
+    reply = client.get("/visits?show={show}&limit={limit}&from={from}")
+    lines.append(lines_in(reply))
+    if not reply.body.contains(`"next":`) { return lines }
+    expect reply.int_at("items.size") == limit and reply.text_at("next") != from
+    from = reply.text_at("next")
+  }
+}
+
+fn lines_in(reply: Reply) -> List<Text> {
   parts = ["field_name", "stage", "visit.window.opens", "visit.window.closes", "visit.status"]
   List.filled_by(reply.int_at("items.size"), at => {
     parts.map(part => reply.text_at("items.{at}.{part}")).join(" ")

@@ -1,8 +1,8 @@
 import tasks
 import server/scenarios { TestClient, day, power_loss, start, wait }
 import ./scene {
-  agenda, hire, maize, observe, plant, reading, station_at, upload, set_weather, sign_up,
-  stocked_office, upload_ten_days, visit, wait_for_forecasts, with_server,
+  agenda, hire, maize, observe, paged_agenda, plant, reading, station_at, upload, set_weather,
+  sign_up, stocked_office, upload_ten_days, visit, wait_for_forecasts, with_server,
 }
 
 with scenarios
@@ -28,6 +28,46 @@ test "visits are ranked by how soon they close, and a grower sees only their own
     expect agenda(office)[0] == "north R1 2027-03-01 2027-03-07 due"
     expect agenda(office, "show=missed")
       == ["south V4 2027-03-02 2027-03-06 missed", "north V4 2027-01-20 2027-01-24 missed"]
+  })
+}
+
+test "pages lose and repeat no visit among those that close on the same day" {
+  with_server(() => {
+    (office, ann) = (stocked_office(), sign_up("ann"))
+    for name in ["c", "a", "f", "b", "e", "d"] {
+      field = plant(ann, "2027-02-01", name)
+      if name is "a" | "b" | "d" { _ = visit(office, field, "V4", "2027-02-22") }
+    }
+
+    for reader in [office, ann] {
+      for limit in 1..=4 {
+        expect paged_agenda(reader, "pending", limit)
+          == ["c", "a", "f", "b", "e", "d"].map(name => "{name} R1 2027-04-02 2027-04-08 upcoming")
+        expect paged_agenda(reader, "missed", limit)
+          == ["e", "f", "c"].map(name => "{name} V4 2027-02-21 2027-02-25 missed")
+        expect paged_agenda(reader, "on_time", limit)
+          == ["d", "b", "a"].map(name => "{name} V4 2027-02-21 2027-02-25 on_time")
+      }
+    }
+  })
+}
+
+test "an overdue visit heads the pending list until its last announced day is over" {
+  with_server(() => {
+    office = stocked_office()
+    _ = plant(office, "2027-02-18", "south")
+    _ = plant(office, "2027-02-08", "north")  // announced for February 28 to March 4
+    set_weather(office, "30")
+    _ = plant(office, "2027-02-08", "late")
+    wait(day * 3)
+    expect paged_agenda(office, "pending", 1)[..2]
+      == ["north V4 2027-02-23 2027-02-25 overdue", "south V4 2027-02-28 2027-03-04 due"]
+    expect agenda(office, "show=missed") == ["late V4 2027-02-23 2027-02-25 missed"]
+
+    wait(day)
+    expect agenda(office)[0] == "south V4 2027-02-28 2027-03-04 overdue"
+    expect agenda(office, "show=missed")
+      == ["late V4 2027-02-23 2027-02-25 missed", "north V4 2027-02-23 2027-02-25 missed"]
   })
 }
 

@@ -1,0 +1,141 @@
+// Compares the server's lists of visits with a plain model, which calls none of its code. Days are
+// numbered from March 1, which is day 0.
+import time { Date }
+import server/scenarios { TestClient, wait }
+import ./scene {
+  log_in, observe, paged_agenda, plant, set_weather, sign_up, stocked_office, visit, with_server,
+}
+
+with scenarios
+
+fn date(day: Int) -> Text {
+  "{Date { year: 2027, month: 3, day: 1 }.plus_days(day) else panic("that's a date")}"
+}
+
+data Crop { path: Text, grower: Size, planted: Int, emerged: Int? = none }
+
+// `counting` is the days on which a visit is on time.
+data Owed {
+  crop: Size,
+  stage: Text,
+  window: (Int, Int) = (0, 0),
+  counting: List<Int> = [],
+  visits: List<Int> = [],
+}
+
+// `february` is the warmth of each day from February 19 to 28. Every other day has 10.
+data Model { crops: List<Crop> = [], owed: List<Owed> = [], february: Int = 10, today: Int = 0 }
+
+fn Crop.day_with(self, warmth: Int, february: Int) -> Int {
+  var day = @emerged else @planted, grown = if @emerged is none { 0 } else { 50 }
+  while grown < warmth {
+    day += 1
+    grown += if -10 <= day <= -1 { february } else { 10 }
+  }
+
+  day
+}
+
+fn Model.announce(edit self, withdraws: Bool) {
+  (today, february) = (@today, @february)
+  for edit owed in @owed {
+    (opens_at, closes_at) = if owed.stage == "V4" { (200, 240) } else { (600, 660) }
+    crop = @crops[owed.crop]
+    window = (crop.day_with(opens_at, february), crop.day_with(closes_at, february))
+    if withdraws and window != owed.window { owed.counting.retain(day => day <= today) }
+    owed.window = window
+    for day in window.0..=window.1 { owed.counting.push(day) }
+  }
+}
+
+// Its status, and the list that it's in.
+fn Owed.standing(self, today: Int) -> (Text, Text) {
+  if @visits.any(day => @counting.has(day)) { return ("on_time", "on_time") }
+  if @counting.all(day => day < today) { return ("missed", "missed") }
+  if today > @window.1 { return ("overdue", "pending") }
+  if today < @window.0 { ("upcoming", "pending") } else { ("due", "pending") }
+}
+
+fn Model.list(self, show: Str, grower: Size?) -> List<Text> {
+  var lines = List<Text>()
+  for owed in @owed.sorted_by(it => (it.window.1, it.crop, it.stage[..])) {
+    (status, list) = owed.standing(@today)
+    if list == show and (grower is none or grower == @crops[owed.crop].grower) {
+      lines.push("f{owed.crop} {owed.stage} {date(owed.window.0)} {date(owed.window.1)} {status}")
+    }
+  }
+
+  if show == "pending" { lines } else { lines.reversed() }
+}
+
+type Which = Int where 0 <= it <= 2
+type Few = Int where 0 <= it <= 10
+
+type Action =
+  | weather(Few)
+  | emerge(Which, Few)
+  | unsee(Which)
+  | replant(Which, Few)
+  | go(Which, Few)
+  | pass(Few)
+
+fn Model.act(edit self, office: TestClient, action: Action) {
+  match action {
+    :weather(level) => {
+      @february = 2 * level
+      set_weather(office, "{10 + @february}")
+    }
+    :emerge(at, ago) => {
+      @crops[at].emerged = -5 - ago
+      expect observe(office, @crops[at].path, "VE", date(-5 - ago)).status() == 200
+    }
+    :unsee(at) => {
+      expected = if @crops[at].emerged.take() is none { 404 } else { 204 }
+      expect office.delete("{@crops[at].path}/stages/VE/observation").status() == expected
+    }
+    :replant(at, ago) => {
+      @crops[at].planted = -15 - ago
+      expect office.patch(@crops[at].path, `{"planted_on":"` + date(-15 - ago) + `"}`).status()
+        == 200
+    }
+    :go(at, ago) => {
+      day = @today - ago
+      edit owed =
+        @owed.first_where(it => it.crop == at and it.stage == "V4") else panic("it's owed")
+      expected = if owed.visits.has(day) { 409 } else { 201 }
+      expect visit(office, @crops[at].path, "V4", date(day)).status() == expected
+      owed.visits.push(day)
+    }
+    :pass(days) => {
+      @today += days
+      wait(24h * days)
+    }
+  }
+
+  @announce(withdraws: action is not :weather(_))
+}
+
+test "the lists of visits agree with a plain model" (actions: [Action; 10]) {
+  set_time_limit(120s)
+  with_server(() => {
+    var office = stocked_office(), growers = [sign_up("ann"), sign_up("bo")]
+    var model = Model {}
+    for at, planted in [-21, -21, -17] {
+      path = plant(growers[at % 2], date(planted), "f{at}")
+      model.crops.push(Crop { path, grower: at % 2, planted })
+      for stage in ["V4", "R1"] { model.owed.push(Owed { crop: at, stage }) }
+    }
+
+    model.announce(withdraws: false)
+    for action in actions {
+      model.act(office, action)
+
+      // A session only lasts 30 days.
+      if action is :pass(_) { (office, growers[0]) = (log_in("chief"), log_in("ann")) }
+      for show in ["pending", "missed", "on_time"] {
+        expect paged_agenda(office, show, 2) == model.list(show, none)
+        expect paged_agenda(growers[0], show, 3) == model.list(show, 0)
+      }
+    }
+  })
+}
