@@ -36,7 +36,7 @@ pub fn Viewer.is_office(self) -> Bool { @rank >= Role.office.rank }
 
 // Returns none if the viewer may not see this field.
 pub fn read_field(viewer: Viewer, stored: Private<Field>) -> Field? {
-  claim if result is not none { stored.owner == viewer.id or viewer.rank > Role.grower.rank }
+  claim (result is not none) == (stored.owner == viewer.id or viewer.rank > Role.grower.rank)
 
   stored.read(private_rows.read_as(viewer.only_grower() else stored.owner))
 }

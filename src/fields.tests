@@ -21,6 +21,26 @@ test "a field is seen by its grower and by agronomists, and by no other grower" 
   })
 }
 
+test "someone else's cursor shows a grower nothing of theirs" {
+  with_server(() => {
+    (office, ann, bo) = (stocked_office(), sign_up("ann"), sign_up("bo"))
+    for (grower, name) in [(ann, "north"), (bo, "south")] {
+      for _ in 0..2 {
+        _ = visit(office, plant(grower, "2026-12-31", name), "R1", "2027-03-01")
+        _ = plant(grower, "2027-02-20", name)
+      }
+    }
+
+    for list in ["/fields?", "/visits?", "/visits?show=missed&", "/visits?show=on_time&"] {
+      for lender in [office, ann, bo] {
+        from = lender.get("{list}limit=1").text_at("next")
+        expect not bo.get("{list}from={from}").contains("north")
+        expect not ann.get("{list}from={from}").contains("south")
+      }
+    }
+  })
+}
+
 test "a field needs a known variety and a station" {
   with_server(() => {
     (ann, body) = (sign_up("ann"), field_body("north", "2027-02-19"))

@@ -3,10 +3,10 @@ import json { Json }
 import time { Date }
 import server/http { Request, SignedIn }
 import server/verbs { Verbs }
-import ./access
+import ./access { Viewer }
 import ./calendar
-import ./state { database }
-import ./warmth { Degrees, Warmth }
+import ./state { State, database }
+import ./warmth { Degrees, GrowingRange, Warmth }
 import ./weather { Source }
 
 pub fn add_routes(edit router: http.Router<Text>) { router.read("GET /fields/:id/warmth", show) }
@@ -14,7 +14,7 @@ pub fn add_routes(edit router: http.Router<Text>) { router.read("GET /fields/:id
 // `through` is today unless it's given.
 data Period is http.Query { through: Date? = none }
 
-data Entry {
+pub data Entry {
   date: Date,
   low: Degrees,
   high: Degrees,
@@ -25,29 +25,46 @@ data Entry {
   total: Warmth,
 }
 
-data Ledger is Json { field: Text, total: Warmth, estimated_days: Int, days: List<Entry> }
+pub data Ledger { field: Text, total: Warmth, estimated_days: Int, days: List<Entry> }
+pub Ledger is Json
 
 fn show(caller: SignedIn<Text>, request: Request, id: Str, period: Period) -> Ledger {
   through = period.through else calendar.date_at(Clock.now())
-  database.read(request, state => {
-    field = access.find_field(state, access.viewer_for(caller), id)
-    var days = List<Entry>(), total = Warmth(0)
-    for weather.Day { date, temperatures, source, station } in state.season_of(field) {
-      if date > through { break }
-      gained = field.variety.growing_range.warmth_from(temperatures)
-      total += gained
-      days.push(Entry {
-        date,
-        low: temperatures.low,
-        high: temperatures.high,
-        is_estimate: source.is_estimate,
-        source,
-        station,
-        warmth: gained,
-        total,
-      })
-    }
+  database.read(request, state => of_field(state, access.viewer_for(caller), id, through))
+}
 
-    Ledger { field: id, total, estimated_days: days.count(day => day.is_estimate), days }
-  })
+pub fn of_field(state: State, viewer: Viewer, id: Str, through: Date) -> Ledger {
+  field = access.find_field(state, viewer, id)
+  add_up(id, field.variety.growing_range, state.season_of(field), through)
+}
+
+fn add_up(id: Str, range: GrowingRange, season: [weather.Day], through: Date) -> Ledger {
+  // It has each day up to `through` once, and marks all that weren't measured.
+  claim result.days.size == (season.find_where(day => day.date > through) else season.size)
+  claim every at, day in result.days {
+    day.date == season[at].date
+      and day.warmth == range.warmth_from(season[at].temperatures)
+      and day.is_estimate == (season[at].source is not :measured)
+  }
+
+  claim result.total == result.days.sum(day => day.warmth)
+
+  var days = List<Entry>(), total = Warmth(0)
+  for weather.Day { date, temperatures, source, station } in season {
+    if date > through { break }
+    gained = range.warmth_from(temperatures)
+    total += gained
+    days.push(Entry {
+      date,
+      low: temperatures.low,
+      high: temperatures.high,
+      is_estimate: source.is_estimate,
+      source,
+      station,
+      warmth: gained,
+      total,
+    })
+  }
+
+  Ledger { field: id, total, estimated_days: days.count(day => day.is_estimate), days }
 }

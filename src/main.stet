@@ -16,6 +16,7 @@ import ./fields
 import ./ledger
 import ./observations
 import ./planning
+import ./privacy
 import ./promise
 import ./role { Role }
 import ./state { database }

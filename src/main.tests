@@ -2,7 +2,8 @@
 // in `set_up_customer`.
 import server/access_test { Customer }
 import server/request_search
-import server/scenarios
+import server/scenarios { anonymous }
+import server/two_worlds
 import ./scene {
   log_in, observe, plant, reading, sign_up, stocked_office, upload, visit, with_server,
 }
@@ -29,4 +30,29 @@ test "each route keeps growers apart" with scenarios {
 test "no sequence of requests breaks a rule" (seed: request_search.Seed) with scenarios {
   set_time_limit(120s)
   request_search.run(with_server, seed, set_up_customer)
+}
+
+test "Bo can't tell that Ann has a field" with scenarios {
+  set_time_limit(120s)
+
+  // Trying every word in each of this route's three parts takes over a million requests, so Bo
+  // sends the one that matters himself.
+  by_hand: [Str; 1] = ["DELETE /fields/:id/stages/:code/visits/:date"]
+  two_worlds.run(with_server, worlds => {
+    (office, ann, bo) = (stocked_office(), sign_up("ann"), sign_up("bo"))
+    _ = plant(bo, "2026-12-30", "south")
+    secret = worlds.secretly(owner: ann, outsiders: [bo, anonymous()], () => {
+      // She gets a visit in each list.
+      _ = plant(ann, "2026-12-31", "east")
+      field = plant(ann, "2027-02-08")
+      _ = visit(office, field, "V4", "2027-03-01")
+      ann.get(field)
+    })
+
+    _ = bo.delete("/fields/{secret.text_at("id")}/stages/V4/visits/2027-03-01")
+    _ = plant(bo, "2027-02-09", "west")
+    worlds.also_get([
+      "/fields?limit=1", "/visits?limit=1", "/visits?show=missed&limit=1", "/visits?show=on_time",
+    ])
+  }, except: by_hand)
 }

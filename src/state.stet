@@ -78,9 +78,18 @@ pub fn State.grower_of(self, field_id: Str) -> Text {
 
 // There is always a station, since a field can't be entered without one, and none is ever removed.
 pub fn State.season_of(self, field: Field) -> List<weather.Day> {
+  season_from(@stations, @readings, field)
+}
+
+// This is given just these two tables, so that a proof knows that it reads no others.
+fn season_from(
+  stations: store.Table<Text, Station>,
+  readings: store.Table<(Text, Date), Temperatures>,
+  field: Field,
+) -> List<weather.Day> {
   (first, last) = (field.planted_on, field.season_ends())
-  around = weather.surroundings(field.place, @stations.all().to_list(), code => {
-    rows = @readings.all().after((code, first)).through((code, last))
+  around = weather.surroundings(field.place, stations.all().to_list(), code => {
+    rows = readings.all().after((code, first)).through((code, last))
     var by_date = Map<Date, Temperatures>()
     for row in rows { by_date[row.key().1] = row.value() }
     by_date

@@ -51,10 +51,10 @@ pub fn field(state: State, viewer: Viewer, id: Str, today: Date) -> FieldView {
 
   found = access.find_field(state, viewer, id)
   forecasts = state.forecasts.get(id) else panic("a field is planned as it's entered")
-  var stages = List<StageView>()
-  for at, stage in found.variety.stages {
+  stages = List.filled_by(found.variety.stages.size, at => {
+    stage = found.variety.stages[at]
     reached = forecasts[at].reached
-    stages.push(StageView {
+    StageView {
       code: stage.code,
       reached_on: reached?.on,
       is_observed: found.observed.has(stage.code),
@@ -64,8 +64,8 @@ pub fn field(state: State, viewer: Viewer, id: Str, today: Date) -> FieldView {
         (id, stage.code),
         promised => visit(promised, forecasts[at], today),
       ),
-    })
-  }
+    }
+  })
 
   FieldView {
     id,
