@@ -125,7 +125,6 @@ pub proof fn an_unmarked_date_rests_on_measurements(
   }
 
   stage = field.variety.stages[index]
-  prove is_forecast_of(field, season, stage, made) and is_forecast_of(field, other, stage, remade)
   measured_counts_agree(field, season, other, stage.warmth)
   if stage.visit_span is some(span) {
     measured_counts_agree(field, season, other, stage.warmth + span)
@@ -196,8 +195,6 @@ proof fn counts_agree(
   claim a == b
 
   (ours, theirs) = (daily_warmth(field, season), daily_warmth(field, other))
-  prove every day in start..=end { season[start..day] == other[start..day] }
   prove every day in start..=end { ours[start..day] == theirs[start..day] }
-  prove every day in start..=season.size { ours[start..day].sum() <= ours[start..].sum() }
   prove every day in start..=season.size { theirs[start..day].sum() <= theirs[start..].sum() }
 }

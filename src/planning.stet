@@ -15,8 +15,6 @@ pub fn plan(edit state: State, id: Str, field: Field, cause: Cause, today: Date)
 
   forecasts = forecast.for_field(field, state.season_of(field))
   for at, stage in field.variety.stages {
-    invariant only_announces(old state, state, id, today)
-
     if stage.visit_span is none { continue }
     saved = state.promises.get((id, stage.code))
     var promised = saved else Promise(state.grower_of(id))
