@@ -5,6 +5,8 @@
   agronomist may have planned by any of them, so every one counts, and weather never takes one back.
   That's lenient: a visit made by an old forecast is on time even if the crop was early. Only an
   observation, or a correction to the field or its variety, withdraws a window.
+- **Where does an overdue visit rank?** Here by its latest window, which has closed, so it heads the
+  list even if the earlier window that still counts has weeks to run.
 - **When does a window close?** The spec only gives the warmth that a stage needs. Here the office
   also gives each promised stage a `visit_span`: the further warmth for which a visit is of use.
 - **Where do seasonal averages come from?** The office gives each station twelve monthly averages.
@@ -34,6 +36,7 @@
   window, and only from the next day. A change to a station counts as weather.
 - A visit is recorded for one stage, at most once a day. It also becomes on time if a window that's
   announced later includes it.
+- Pending visits that close on the same day go in the order that their fields were entered.
 - A missed visit gets the first reason that fits: no window was announced before it was over; the
   last that was got withdrawn, on a day that cut a window short; a visit was late; one was early;
   nobody came.
@@ -41,5 +44,6 @@
   it and enter it again. Once it has a visit, only the office can remove it.
 - A planted variety's numbers can be corrected, but not its stages' codes or which have visits.
 - Temperatures are from -60 to 60 °C, to a tenth. One bad or repeated day refuses a whole upload.
+- A login lasts 30 days.
 - A body may have 64 KiB (about 1,400 readings), a variety 40 stages, a grower 5,000 fields and a
   field 100 corrections.

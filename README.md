@@ -71,16 +71,56 @@ that warm. A missed one has a sentence and a reason: `not_visited`, `visited_ear
 
 ## What is proved, and what isn't
 
-The proofs are about the functions that decide these things, whenever they return. That the routes
-give them the right rows and send their answers is only tested.
+The rules are numbered as in NOTES.md. The proofs cover calls that return, and trust the server's
+library and its store. Unless one says "no route", it's about the function that decides the matter,
+and it's only tested that routes give that the right rows, caller and date, and send its answer.
 
-| Proved | Only tested |
-|-|-|
-| Moving a window for weather takes back no announced day, and moving it for anything else takes back none up to today. A visit on a day that still counts is on time. | That each move is put down to the right cause. Every save also checks at run time that a past visit which was on time still is. |
-| An observed stage is dated as it was seen. | That later stages are counted from it, against a model that grows the crop a day at a time. |
-| A season has each day once, in order. A count adds each day once, and stops on the first that has enough warmth. | The day that a count starts from. |
-| A day takes the first reading among the field's stations, or else its month's average, and is marked as an estimate unless the first station measured it. | Choosing and ordering those stations, and marking a window as an estimate. |
-| Nothing is called missed while a visit could still be on time, and whatever is missed has an explanation. | That the explanation is the right one, and the ranking. |
-| A request can open a stored field only for its grower or the supplier's staff. | That no route leaks or changes another grower's data. Every save also checks who may change a field. |
+**1. A visit within an announced window stays on time.**
+- Proved: a visit is on time exactly if its day is in an announced window that wasn't withdrawn
+  before that day. While a field exists, no route or sweep forgets one of its windows or takes back
+  a day up to today, so that also holds for a visit that's recorded later.
+- Proved: moving a window for weather takes back no day at all. Moving it for an observation or a
+  correction leaves only the new one from the next day on, unless the clock was set back. Pending
+  weather is applied to a field before either of those.
+- Checked at each save: a window is only withdrawn along with a change to its field's observations,
+  place, planting date or variety.
+- Only tested: that a visit is accepted when it's recorded late.
 
-Crashes, power cuts, disk faults and simultaneous writes are tested in simulation.
+**2. Later stages are counted from an observed one.**
+- Proved: an observed stage is dated as it was seen. Each count starts the day after the furthest
+  observed stage on its way, or else the day after planting. Weather up to and including an observed
+  day moves no window from that stage on.
+- Only tested: that an observation is saved, and that the announced window is the forecast's.
+
+**3. Each day's warmth is counted once.**
+- Proved: a season has each day once, in order, with that date's weather. A count adds each day
+  once, and stops on the first that has enough warmth, or sooner if a later stage was seen. A
+  field's list of daily warmth has each of its days once, and its total is their sum.
+- Only tested: fetching a season's readings from the store, and that a sweep reaches every field.
+
+**4. Estimates are marked.**
+- Proved: a day takes the first reading among the field's stations, or else its month's average, and
+  is marked unless the first station measured it. A stage is marked if an estimated day went into
+  its count, and a window if one went into either end's. An unmarked stage or window would be the
+  same whatever the estimated days' weather.
+- Only tested: choosing and ordering the stations. While a reply says `is_updating`, its dates and
+  marks may be from before the office's change.
+
+**5. The soonest to close is first, and a missed one says why.**
+- Proved: a stage that has a window is missed exactly if no visit was on time and no day is left on
+  which one could be. It then has a reason that's true of its windows and visits. Nobody is blamed
+  for not coming, or for coming early or late, unless a window was announced before it was over and
+  counted until it closed.
+- Only tested: which of several true reasons is given, and its sentence. So are the ranking, paging
+  and which list a visit is in, by examples and against a plain model.
+
+**6. Other growers can't see or change a field.**
+- Proved: no route lets a grower change or remove what another has entered. Asking for a field or
+  its daily warmth gets a grower the same reply or refusal as if another's field didn't exist.
+- Only tested: that the lists and the writes give nothing away either, by running the server with
+  and without another's fields, and that a grower can't touch another's visits. Nothing checks what
+  a reply's timing shows.
+
+Each save also checks that only the office supplies varieties and weather or removes a visit, and
+that a grower has at most 5,000 fields. Crashes, power cuts, disk faults and simultaneous writes are
+tested in simulation.
