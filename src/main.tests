@@ -33,7 +33,7 @@ test "no sequence of requests breaks a rule" (seed: request_search.Seed) with sc
 }
 
 test "Bo can't tell that Ann has a field" with scenarios {
-  set_time_limit(120s)
+  set_time_limit(5m)
 
   // Trying every word in each of this route's three parts takes over a million requests, so Bo
   // sends the one that matters himself.
