@@ -1,6 +1,8 @@
 import tasks
-import server/scenarios
-import ./scene { agenda, hire, observe, plant, set_weather, sign_up, stocked_office, with_server }
+import server/scenarios { day, wait }
+import ./scene {
+  agenda, hire, observe, plant, set_weather, sign_up, stocked_office, visit, with_server,
+}
 
 with scenarios
 
@@ -18,6 +20,21 @@ test "an observed stage overrides the forecast, and only the weather after it mo
 
     expect ana.delete("{field}/stages/VE/observation").status() == 204
     expect agenda(ana)[0] == "north V4 2027-02-28 2027-03-04 due"
+  })
+}
+
+test "an observed stage overrides its old forecasts, even if the latest one was right" {
+  seen = each("2027-02-22", "2027-02-23", "2027-02-24")
+  with_server(() => {
+    office = stocked_office()
+    field = plant(office, "2027-02-08")  // announced for February 28 to March 4
+    set_weather(office, "30")            // and now for February 23 to 25
+    expect observe(office, field, "V4", seen).status() == 200
+
+    wait(day * 2)
+    expect agenda(office, "show=missed").size == 1
+    expect visit(office, field, "V4", "2027-03-02").text_at("visit.status") == "missed"
+    expect visit(office, field, "V4", "2027-03-01").text_at("visit.status") == "on_time"
   })
 }
 
