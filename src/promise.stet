@@ -82,6 +82,11 @@ pub fn Promise.is_kept(self) -> Bool {
   @visits.any(visit => @covers(visit.date))
 }
 
+// Whether any window but the latest still stands.
+pub fn Promise.has_other_windows(self) -> Bool {
+  @announcements.any(announced => announced.window != @window and announced.withdrawn_on is none)
+}
+
 // Whether all that `earlier` had announced is still on record, and is at most withdrawn today.
 pub fn Promise.keeps_record_of(self, earlier: Promise, today: Date) -> Bool {
   earlier.announcements.size <= @announcements.size

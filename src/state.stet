@@ -177,6 +177,16 @@ pub State is saved_state.Stored {
 
     tx.guard_rule("weather alone withdraws no window", not_by_weather)
 
+    overrides = fields.all_changes(before.fields, (id, old_row, new_row) => {
+      (some(was), some(now)) = (old_row, new_row) else return true
+      opened(now).observed.all((code, seen) => {
+        opened(was).observed.get(code) == seen
+          or promises.read((id, code), promised => promised.has_other_windows()) != true
+      })
+    })
+
+    tx.guard_rule("an observed stage overrides its forecasts", overrides)
+
     visits_stay = promises.all_changes(before.promises, (_, old_row, new_row) => {
       was = old_row else return true
       was.visits.all(visit => new_row is some(now) and now.visits.has(visit))

@@ -94,6 +94,21 @@ test "a window is only withdrawn along with a change to how its field grows" {
   }
 }
 
+test "an observation can't be saved while an older forecast of its stage stands" {
+  for closes in [day, calendar.days_after(day, 1)] {
+    broken = broken_rule("ana", :agronomist, state => {
+      seen = Field { ..opened(field_of("ann", "north")), observed: Map.of_pairs([("R1", day)]) }
+      state.fields.put("f", Private("ann", seen))
+      _ = state.promises.update(("f", "R1"), promised => {
+        promised.announce(Window { opens: day, closes }, :weather, day)
+      })
+    })
+
+    expect broken
+      == if closes == day { none } else { some("an observed stage overrides its forecasts") }
+  }
+}
+
 test "a grower has at most 5,000 fields" {
   count = each(5_000, 5_001)
   allowed = is_allowed("bo", :grower, state => {
