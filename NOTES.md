@@ -33,7 +33,8 @@
 - Observations have to be in the order of their stages and within the season. Two may share a day.
 - A planting may be in the future. A reading, an observation or a visit may not.
 - An observation or a correction withdraws a stage's earlier windows only if it moves that stage's
-  window, and only from the next day. A change to a station counts as weather.
+  window or is the observation of that stage, and only from the next day. A change to a station
+  counts as weather.
 - A visit is recorded for one stage, at most once a day. It also becomes on time if a window that's
   announced later includes it.
 - Pending visits that close on the same day go in the order that their fields were entered.

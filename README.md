@@ -90,6 +90,7 @@ and it's only tested that routes give that the right rows, caller and date, and 
 - Proved: an observed stage is dated as it was seen. Each count starts the day after the furthest
   observed stage on its way, or else the day after planting. Weather up to and including an observed
   day moves no window from that stage on.
+- Checked at each save: observing a stage leaves it no window but the latest from the next day on.
 - Only tested: that an observation is saved, and that the announced window is the forecast's.
 
 **3. Each day's warmth is counted once.**

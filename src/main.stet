@@ -30,6 +30,7 @@ claim never uses private_rows.read_as except [access.read_field, sweep.run, stat
 
 // A stored field's windows are only moved by the functions that apply pending weather first.
 claim never uses promise.Promise.announce except [planning.catch_up, planning.revise, fields.create]
+claim never uses promise.Promise.confirm except [planning.save_observation]
 
 fn add_routes(edit router: http.Router<Text>) {
   accounts.add_routes(edit router)

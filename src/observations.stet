@@ -27,10 +27,8 @@ fn save(by: Agronomist, request: Request, id: Str, code: Str, seen: Observation)
       "An observation can't be in the future.",
       code: "future_date",
     )
-    planning.revise(edit state, id, field, :observation, today, revised => {
-      revised.observed[code] = seen.reached_on
-    })
 
+    planning.save_observation(edit state, id, field, code, seen.reached_on, today)
     http.json_of(200, views.field(state, viewer, id, today))
   })
 }

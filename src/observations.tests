@@ -38,6 +38,20 @@ test "an observed stage overrides its old forecasts, even if the latest one was 
   })
 }
 
+test "repeating an observation takes back nothing that weather has moved since" {
+  with_server(() => {
+    office = stocked_office()
+    field = plant(office, "2027-02-08")
+    _ = observe(office, field, "V4", "2027-02-26")  // announced for February 26 to March 2
+    set_weather(office, "30")
+    again = observe(office, field, "V4", "2027-02-26")
+    expect again.text_at("stages.1.visit.window.closes") == "2027-02-28"
+
+    wait(day)
+    expect visit(office, field, "V4", "2027-03-02").text_at("visit.status") == "on_time"
+  })
+}
+
 test "an observation that can't be true is refused" {
   with_server(() => {
     (office, ann) = (stocked_office(), sign_up("ann"))

@@ -80,6 +80,23 @@ pub fn revise(
   save(edit state, id, revised, cause, today)
 }
 
+// Saves the day that a stage was seen to begin. That overrides its older forecasts, even if the
+// latest was right and so its window doesn't move.
+pub fn save_observation(
+  edit state: State,
+  id: Str,
+  field: Field,
+  stage: Str,
+  seen: Date,
+  today: Date,
+) {
+  claim only_announces(old state, state, id, today)
+
+  revise(edit state, id, field, :observation, today, revised => { revised.observed[stage] = seen })
+  if field.observed.has(stage) { return }
+  _ = state.promises.update((id, stage), promised => promised.confirm(today))
+}
+
 fn save(edit state: State, id: Str, field: Field, cause: Cause, today: Date) {
   claim only_announces(old state, state, id, today)
 

@@ -158,6 +158,19 @@ pub fn Promise.announce(edit self, window: Window?, cause: Cause, today: Date) {
   }
 }
 
+// Withdraws every window but the latest, for a stage that has just been seen.
+pub fn Promise.confirm(edit self, today: Date) {
+  claim @window == old @window and @visits == old @visits and @grower == old @grower
+  claim @keeps_record_of(old self, today)
+  claim not @has_other_windows()
+
+  latest = @window
+  @announcements = @announcements.map(earlier => {
+    if earlier.window == latest { return earlier }
+    Announcement { ..earlier, withdrawn_on: earlier.withdrawn_on else today }
+  })
+}
+
 // `overdue` means that the window has closed, but one that was announced before it still counts.
 pub type Status = upcoming | due | overdue | on_time | missed | out_of_reach
 
