@@ -117,3 +117,11 @@ test "of several visits, the first late one is named, or else the last early one
   expect explained([entered], [20, 9, 16, 25]).message.contains("2027-03-16 was 2 days after")
   expect explained([entered], [3, 7, 5]).message.contains("2027-03-07 was 3 days before")
 }
+
+test "a miss is measured against the window that was announced in time" {
+  moves = [entered, each((11, Cause.weather, some((3, 6))), (20, Cause.observation, some((3, 6))))]
+  window = "the window of 2027-03-10 to 2027-03-14."
+  expect explained(moves, [9]).message == "The visit on 2027-03-09 was 1 day before {window}"
+  expect explained(moves, [15]).message == "The visit on 2027-03-15 was 1 day after {window}"
+  expect explained(moves).message == "No visit was recorded for {window}"
+}
