@@ -4,17 +4,18 @@ import ./promise { Announcement, Promise, Window }
 
 pub type Reason = announced_too_late | window_moved | visited_late | visited_early | not_visited
 
-pub data Explanation { reason: Reason, message: Text }
+// `window` is the one that the reason and the message speak of.
+pub data Explanation { reason: Reason, window: Window, message: Text }
 
 pub fn explain(promised: Promise, today: Date) -> Explanation? {
   claim (result is not none) == (promised.status(today) is :missed)
-  claim if result is some(given) {
-    promised.window is some(window) and is_true_of(given.reason, promised, window)
-  }
+  claim if result is some(given) { is_true_of(given.reason, promised, given.window) }
 
-  // An agronomist is never blamed without having had a window to keep.
-  claim if result?.reason is some(:not_visited | :visited_early | :visited_late) {
-    any announced in promised.announcements { ran_its_course(announced) }
+  // An agronomist is only blamed over a window that they could have kept.
+  claim if result is some(given) and given.reason is :not_visited | :visited_early | :visited_late {
+    any announced in promised.announcements {
+      announced.window == given.window and ran_its_course(announced)
+    }
   }
 
   if promised.status(today) is not :missed { return none }
@@ -22,11 +23,11 @@ pub fn explain(promised: Promise, today: Date) -> Explanation? {
   span = "{window.opens} to {window.closes}"
   last_in_time = promised.announcements.find_last_where(it => it.made_on <= it.window.closes) else {
     message = "The window of {span} was over before it could be announced."
-    return Explanation { reason: :announced_too_late, message }
+    return Explanation { reason: :announced_too_late, window, message }
   }
 
   if move_into_past(promised.announcements, last_in_time) is some(move) {
-    return Explanation { reason: :window_moved, message: "{move} It is now {span}." }
+    return Explanation { reason: :window_moved, window, message: "{move} It is now {span}." }
   }
 
   dates = promised.visits.map(visit => visit.date)
@@ -34,6 +35,7 @@ pub fn explain(promised: Promise, today: Date) -> Explanation? {
     gap = time.days_between(window.closes, late).with_noun("day", "days")
     return Explanation {
       reason: :visited_late,
+      window,
       message: "The visit on {late} was {gap} after the window of {span}.",
     }
   }
@@ -42,11 +44,16 @@ pub fn explain(promised: Promise, today: Date) -> Explanation? {
     gap = time.days_between(early, window.opens).with_noun("day", "days")
     return Explanation {
       reason: :visited_early,
+      window,
       message: "The visit on {early} was {gap} before the window of {span}.",
     }
   }
 
-  Explanation { reason: :not_visited, message: "No visit was recorded for the window of {span}." }
+  Explanation {
+    reason: :not_visited,
+    window,
+    message: "No visit was recorded for the window of {span}.",
+  }
 }
 
 // Says what took back a window that still had days to run, if it left none in its place. No

@@ -91,6 +91,7 @@ test "a window that's withdrawn as out of reach, and comes back when it's over, 
     explained([entered, (5, :variety_corrected, none), (20, :variety_corrected, (10, 14))])
   expect explanation == Explanation {
     reason: :window_moved,
+    window: Window { opens: march(10), closes: march(14) },
     message: "On 2027-03-05, the window was withdrawn, and the next came too late. It is now 2027-03-10 to 2027-03-14.",
   }
 }
