@@ -40,7 +40,8 @@
 - Pending visits that close on the same day go in the order that their fields were entered.
 - A missed visit gets the first reason that fits: no window was announced before it was over; the
   last that was got withdrawn, on a day that cut a window short; a visit was late; one was early;
-  nobody came.
+  nobody came. Those three go by the latest window if it was announced in time, or else by the last
+  that was.
 - A field is one planting, and belongs to whoever entered it. Its variety can't be swapped: remove
   it and enter it again. Once it has a visit, only the office can remove it.
 - A planted variety's numbers can be corrected, but not its stages' codes or which have visits.

@@ -65,9 +65,10 @@ on the day that the stage's `warmth` is reached, and closes on the day that `vis
 
 A visit's `status` is `upcoming`, `due`, `on_time` or `missed`. It's `overdue` if its window has
 closed but one that was `announced` earlier still counts, and `out_of_reach` if the crop won't get
-that warm. A missed one has a sentence and a reason: `not_visited`, `visited_early`, `visited_late`,
-`window_moved` or `announced_too_late`. After the office changes anything, replies have
-`is_updating` until every field is forecast again, which takes about 2 seconds for 5,000 typical ones.
+that warm. A missed one has a sentence, the `window` that it speaks of, and a reason: `not_visited`,
+`visited_early`, `visited_late`, `window_moved` or `announced_too_late`. After the office changes
+anything, replies have `is_updating` until every field is forecast again, which takes about 2 seconds
+for 5,000 typical ones.
 
 ## What is proved, and what isn't
 
@@ -110,8 +111,8 @@ and it's only tested that routes give that the right rows, caller and date, and 
 **5. The soonest to close is first, and a missed one says why.**
 - Proved: a stage that has a window is missed exactly if no visit was on time and no day is left on
   which one could be. It then has a reason that's true of its windows and visits. Nobody is blamed
-  for not coming, or for coming early or late, unless a window was announced before it was over and
-  counted until it closed.
+  for not coming, or for coming early or late, except over a window that was announced before it was
+  over and counted until it closed.
 - Only tested: which of several true reasons is given, and its sentence. So are the ranking, paging
   and which list a visit is in, by examples and against a plain model.
 

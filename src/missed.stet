@@ -19,17 +19,23 @@ pub fn explain(promised: Promise, today: Date) -> Explanation? {
   }
 
   if promised.status(today) is not :missed { return none }
-  window = promised.window else panic("only a window can be missed")
-  span = "{window.opens} to {window.closes}"
-  last_in_time = promised.announcements.find_last_where(it => it.made_on <= it.window.closes) else {
-    message = "The window of {span} was over before it could be announced."
-    return Explanation { reason: :announced_too_late, window, message }
+  latest = promised.window else panic("only a window can be missed")
+  history = promised.announcements
+  last_in_time = history.find_last_where(it => it.made_on <= it.window.closes) else {
+    message = "The window of {span_of(latest)} was over before it could be announced."
+    return Explanation { reason: :announced_too_late, window: latest, message }
   }
 
-  if move_into_past(promised.announcements, last_in_time) is some(move) {
-    return Explanation { reason: :window_moved, window, message: "{move} It is now {span}." }
+  if move_into_past(history, last_in_time) is some(move) {
+    message = "{move} It is now {span_of(latest)}."
+    return Explanation { reason: :window_moved, window: latest, message }
   }
 
+  was_in_time = history.any(
+    it => it.window == latest and it.made_on <= latest.closes and it.withdrawn_on is none
+  )
+  window = if was_in_time { latest } else { history[last_in_time].window }
+  span = span_of(window)
   dates = promised.visits.map(visit => visit.date)
   if dates.filter(date => date > window.closes).min() is some(late) {
     gap = time.days_between(window.closes, late).with_noun("day", "days")
@@ -55,6 +61,8 @@ pub fn explain(promised: Promise, today: Date) -> Explanation? {
     message: "No visit was recorded for the window of {span}.",
   }
 }
+
+fn span_of(window: Window) -> Text { "{window.opens} to {window.closes}" }
 
 // Says what took back a window that still had days to run, if it left none in its place. No
 // announcement after `last_in_time` was made before its window was over.

@@ -126,3 +126,8 @@ test "a miss is measured against the window that was announced in time" {
   expect explained(moves, [15]).message == "The visit on 2027-03-15 was 1 day after {window}"
   expect explained(moves).message == "No visit was recorded for {window}"
 }
+
+test "of the windows that were announced in time, the latest forecast's is named" {
+  expect explained([entered, (2, :weather, (11, 15)), (3, :weather, (10, 14))], [16]).message
+    == "The visit on 2027-03-16 was 2 days after the window of 2027-03-10 to 2027-03-14."
+}
