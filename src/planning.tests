@@ -80,3 +80,17 @@ test "a change that does move a window is announced after the pending weather" {
     expect visit(office, field, "V4", "2027-03-01").text_at("visit.status") == "on_time"
   })
 }
+
+test "daily warmth that's from before a variety's correction says that it's updating" {
+  with_server(() => {
+    office = stocked_office()
+    field = before_the_sweep(office, path => {
+      _ = office.put("/varieties/maize", maize.replace(`"base":10`, `"base":5`))
+      stale = office.get("{path}/warmth")
+      expect stale.json_at("total") == "110.00" and stale.json_at("is_updating") == "true"
+    })
+
+    fresh = office.get("{field}/warmth")
+    expect fresh.json_at("total") == "215.00" and fresh.json_at("is_updating") == "false"
+  })
+}
