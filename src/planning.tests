@@ -94,3 +94,24 @@ test "daily warmth that's from before a variety's correction says that it's upda
     expect fresh.json_at("total") == "215.00" and fresh.json_at("is_updating") == "false"
   })
 }
+
+test "every reply that shows warmth, a stage or a window says whether it's updating" {
+  route = each(0..8)
+  with_server(() => {
+    office = stocked_office()
+    _ = before_the_sweep(office, path => {
+      reply = match route {
+        0 => office.get("/fields")
+        1 => office.get("/visits")
+        2 => office.get(path)
+        3 => office.post("/fields", scene.field_body("east", "2027-02-08"))
+        4 => office.patch(path, `{"name":"east"}`)
+        5 => observe(office, path, "VE", "2027-02-13")
+        6 => visit(office, path, "V4", "2027-03-01")
+        else => office.get("{path}/warmth")
+      }
+
+      expect reply.body.contains(`"is_updating":true`)
+    })
+  })
+}
