@@ -25,7 +25,14 @@ pub data Entry {
   total: Warmth,
 }
 
-pub data Ledger { field: Text, total: Warmth, estimated_days: Int, days: List<Entry> }
+pub data Ledger {
+  field: Text,
+  is_updating: Bool,
+  total: Warmth,
+  estimated_days: Int,
+  days: List<Entry>,
+}
+
 pub Ledger is Json
 
 fn show(caller: SignedIn<Text>, request: Request, id: Str, period: Period) -> Ledger {
@@ -35,10 +42,16 @@ fn show(caller: SignedIn<Text>, request: Request, id: Str, period: Period) -> Le
 
 pub fn of_field(state: State, viewer: Viewer, id: Str, through: Date) -> Ledger {
   field = access.find_field(state, viewer, id)
-  add_up(id, field.variety.growing_range, state.season_of(field), through)
+  add_up(id, state.is_updating(), field.variety.growing_range, state.season_of(field), through)
 }
 
-fn add_up(id: Str, range: GrowingRange, season: [weather.Day], through: Date) -> Ledger {
+fn add_up(
+  id: Str,
+  is_updating: Bool,
+  range: GrowingRange,
+  season: [weather.Day],
+  through: Date,
+) -> Ledger {
   // It has each day up to `through` once, and marks all that weren't measured.
   claim result.days.size == (season.find_where(day => day.date > through) else season.size)
   claim every at, day in result.days {
@@ -66,5 +79,5 @@ fn add_up(id: Str, range: GrowingRange, season: [weather.Day], through: Date) ->
     })
   }
 
-  Ledger { field: id, total, estimated_days: days.count(day => day.is_estimate), days }
+  Ledger { field: id, is_updating, total, estimated_days: days.count(day => day.is_estimate), days }
 }

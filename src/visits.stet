@@ -1,5 +1,6 @@
 // The routes for visits.
 import error
+import format { Flat }
 import json { Json }
 import time { Date }
 import server/http { Created, Reply, Request, Response, SignedIn, Staff }
@@ -47,6 +48,7 @@ fn list(caller: SignedIn<Text>, request: Request, wanted: Wanted) -> Agenda {
 }
 
 data NewVisit is Json { date: Date }
+data Recorded is Json { is_updating: Bool, listed: Flat<ListedVisit> }
 
 // A visit outside every window is recorded too, since it explains why the stage was missed.
 fn record(by: Agronomist, request: Request, id: Str, code: Str, new: NewVisit) -> Response {
@@ -67,7 +69,8 @@ fn record(by: Agronomist, request: Request, id: Str, code: Str, new: NewVisit) -
 
     promised.visits.push(Visit { date: new.date, recorded_by: tx.user_id })
     state.promises.put((id, code), promised)
-    Created(views.listed_visit(state, viewer, id, code, today)).respond()
+    listed = views.listed_visit(state, viewer, id, code, today)
+    Created(Recorded { is_updating: state.is_updating(), listed: Flat(listed) }).respond()
   })
 }
 
