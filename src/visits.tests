@@ -71,6 +71,18 @@ test "an overdue visit heads the pending list until its last announced day is ov
   })
 }
 
+test "a window that closes tonight comes before an overdue visit that has days to run" {
+  with_server(() => {
+    office = stocked_office()
+    _ = plant(office, "2027-02-18", "south")  // announced for March 10 to 14
+    set_weather(office, "30")
+    _ = plant(office, "2027-02-20", "east")
+    wait(day * 7)
+    expect agenda(office)[..2]
+      == ["east V4 2027-03-04 2027-03-08 due", "south V4 2027-02-28 2027-03-04 overdue"]
+  })
+}
+
 test "a stage that the season is too cold for is listed last, with no window" {
   with_server(() => {
     (office, ann) = (stocked_office(), sign_up("ann"))
