@@ -56,9 +56,15 @@ fn Owed.standing(self, today: Int) -> (Text, Text) {
   if today < @window.0 { ("upcoming", "pending") } else { ("due", "pending") }
 }
 
+// The day that its window closes, or once that has passed, the last day that's left to keep it.
+fn Owed.rank(self, today: Int) -> Int {
+  if @standing(today).0 != "overdue" { return @window.1 }
+  @counting.max() else panic("it has a day left")
+}
+
 fn Model.list(self, show: Str, grower: Size?) -> List<Text> {
   var lines = List<Text>()
-  for owed in @owed.sorted_by(it => (it.window.1, it.crop, it.stage[..])) {
+  for owed in @owed.sorted_by(it => (it.rank(@today), it.crop, it.stage[..])) {
     (status, list) = owed.standing(@today)
     if list == show and (grower is none or grower == @crops[owed.crop].grower) {
       lines.push("f{owed.crop} {owed.stage} {date(owed.window.0)} {date(owed.window.1)} {status}")
@@ -115,8 +121,7 @@ fn Model.act(edit self, office: TestClient, action: Action) {
   @announce(withdraws: action is not :weather(_))
 }
 
-test "the lists of visits agree with a plain model" (actions: [Action; 10]) {
-  set_time_limit(120s)
+fn compare_after_each(actions: [Action]) {
   with_server(() => {
     var office = stocked_office(), growers = [sign_up("ann"), sign_up("bo")]
     var model = Model {}
@@ -138,4 +143,16 @@ test "the lists of visits agree with a plain model" (actions: [Action; 10]) {
       }
     }
   })
+}
+
+test "the lists of visits agree with a plain model" (actions: [Action; 10]) {
+  set_time_limit(120s)
+  compare_after_each(actions)
+}
+
+// Drawn actions seldom leave a visit overdue beside one that's due.
+test "they agree on each day while old windows run out" {
+  set_time_limit(120s)
+  moves: List<Action> = [:weather(each(2, 7, 10)), :replant(0, each(0, 4)), :weather(each(6, 8))]
+  compare_after_each(moves + List.filled(14, Action.pass(1)))
 }
