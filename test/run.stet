@@ -77,6 +77,29 @@ fn plant(api: web.Client) -> Field {
   api.post_json<Field>("/fields", body.finish())
 }
 
+// The best of many tries, so that a busy machine doesn't count.
+fn time_to_get(api: web.Client, path: Url) -> Duration {
+  var best = 1h
+  for _ in 0..50 {
+    began = Clock.monotonic()
+    _ = api.request(path, web.Request {})
+    best = min(best, Clock.monotonic() - began)
+  }
+
+  best
+}
+
+// Every one of these fields' visits is missed.
+fn plant_the_rest(api: web.Client) {
+  before = time_to_get(api, "/visits?limit=1")
+  for _ in 1..field_count { _ = plant(api) }
+  after = time_to_get(api, "/visits?limit=1")
+  if after > before * 5 + 2ms {
+    Log.line("the list took {before}, and now takes {after}")
+    panic("a page costs more as fields are added")
+  }
+}
+
 fn main() {
   url = settings.url("URL") else panic("URL isn't set")
   var api = web.Client { site: web.site(url) }, server = start()
@@ -84,7 +107,7 @@ fn main() {
   api.auth = web.bearer_from_secret(copy token, url)
   stock(api)
   oldest = plant(api)  // A sweep reaches this one last.
-  for _ in 1..field_count { _ = plant(api) }
+  plant_the_rest(api)
   if oldest.stages[39].reached_on != day(400) { panic("the forecast is wrong") }
 
   upload(api, 0, 30)
