@@ -89,14 +89,20 @@ fn time_to_get(api: web.Client, path: Url) -> Duration {
   best
 }
 
-// Every one of these fields' visits is missed.
+// A page of a list has to cost about the same however many rows it leaves out.
 fn plant_the_rest(api: web.Client) {
-  before = time_to_get(api, "/visits?limit=1")
+  lists: List<Url> = [
+    "/fields?limit=1", "/visits?show=missed&limit=1", "/visits?show=on_time&limit=1",
+    "/visits?limit=1",
+  ]
+  before = lists.map(path => time_to_get(api, path))
   for _ in 1..field_count { _ = plant(api) }
-  after = time_to_get(api, "/visits?limit=1")
-  if after > before * 5 + 2ms {
-    Log.line("the list took {before}, and now takes {after}")
-    panic("a page costs more as fields are added")
+  for at, path in lists {
+    after = time_to_get(api, path)
+    if after > before[at] * 5 + 2ms {
+      Log.line("list {at} took {before[at]}, and now takes {after}")
+      panic("a page costs more as fields are added")
+    }
   }
 }
 
