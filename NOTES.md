@@ -5,8 +5,9 @@
   agronomist may have planned by any of them, so every one counts, and weather never takes one back.
   That's lenient: a visit made by an old forecast is on time even if the crop was early. Only an
   observation, or a correction to the field or its variety, withdraws a window.
-- **Where does an overdue visit rank?** Here by its latest window, which has closed, so it heads the
-  list even if the earlier window that still counts has weeks to run.
+- **Where does an overdue visit rank?** Here by the last day on which it can still be on time, so it
+  comes after any window that closes sooner. It could head the list instead, since by the latest
+  forecast its crop is already past the stage.
 - **When does a window close?** The spec only gives the warmth that a stage needs. Here the office
   also gives each promised stage a `visit_span`: the further warmth for which a visit is of use.
 - **Where do seasonal averages come from?** The office gives each station twelve monthly averages.

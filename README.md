@@ -113,8 +113,11 @@ and it's only tested that routes give that the right rows, caller and date, and 
   which one could be. It then has a reason that's true of its windows and visits. Nobody is blamed
   for not coming, or for coming early or late, except over a window that was announced before it was
   over and counted until it closed.
-- Only tested: which of several true reasons is given, and its sentence. So are the ranking, paging
-  and which list a visit is in, by examples and against a plain model.
+- Proved: the day that a pending visit is ranked by is its window's last, or if it's overdue, the
+  last on which it can be on time. That's never before today.
+- Only tested: which of several true reasons is given, and its sentence. So are the lists' order,
+  paging and which list a visit is in, by examples and against a plain model, and that old missed
+  visits don't slow a page.
 
 **6. Other growers can't see or change a field.**
 - Proved: no route lets a grower change or remove what another has entered. Asking for a field or

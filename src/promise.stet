@@ -33,6 +33,12 @@ fn Announcement.follows(self, earlier: Announcement, today: Date) -> Bool {
     or (earlier.withdrawn_on is none and self == Announcement { ..earlier, withdrawn_on: today })
 }
 
+// None if it was withdrawn before it opened.
+fn Announcement.last_day(self) -> Date? {
+  last = if @withdrawn_on is some(on) and on < @window.closes { on } else { @window.closes }
+  if last < @window.opens { none } else { last }
+}
+
 fn Announcement.has_day_left(self, today: Date) -> Bool {
   @covers(if today < @window.opens { @window.opens } else { today })
 }
@@ -202,4 +208,44 @@ pub fn Promise.status(self, today: Date) -> Status {
   if today < window.opens { return :upcoming }
   if today <= window.closes { return :due }
   if @announcements.any(announced => announced.has_day_left(today)) { :overdue } else { :missed }
+}
+
+// One that has no window goes after all the others.
+pub fn Promise.closes(self) -> Date { @window?.closes else Date { year: 9999, month: 12, day: 31 } }
+
+// The last day on which a visit is on time.
+fn Promise.last_day(self) -> Date? {
+  claim if result is some(last) { @counts(last) }
+  claim every day: Date {
+    if @counts(day) { result is some(last) and day <= last }
+  }
+
+  @announcements.filter_map(announced => announced.last_day()).max()
+}
+
+// Each day that `deadline` can return, until the promise changes.
+pub fn Promise.deadlines(self) -> List<Date> {
+  var days: List<Date> = [@closes()]
+  if @last_day() is some(last) and last > @closes() { days.push(last) }
+  days
+}
+
+// The day by which a visit is ranked, or none if it isn't pending.
+pub fn Promise.deadline(self, today: Date) -> Date? {
+  claim (result is none) == (@status(today) is :on_time | :missed)
+  claim if @status(today) is :upcoming | :due { result == @window?.closes }
+
+  // An overdue visit is as urgent as its last chance.
+  claim if @status(today) is :overdue {
+    result is some(last) and @counts(last) and every day: Date { day <= last or not @counts(day) }
+  }
+
+  // A walk of `deadlines` from today on passes no pending visit by.
+  claim if result is some(day) { today <= day and @deadlines().has(day) }
+
+  match @status(today) {
+    :upcoming | :due | :out_of_reach => @closes()
+    :overdue => @last_day()
+    :on_time | :missed => none
+  }
 }

@@ -21,21 +21,26 @@ pub FieldIndexes is store.Indexes<Text, Private<Field>> {
   }
 }
 
-// Promises by the day that they close, once under their grower and once under `everyone`.
-pub data PromiseIndexes { kept: store.Index<(Text, Date)>, not_kept: store.Index<(Text, Date)> }
+// Promises by the day that they close or by their deadlines, once under their grower and once under
+// `everyone`.
+pub data PromiseIndexes {
+  kept: store.Index<(Text, Date)>,
+  not_kept: store.Index<(Text, Date)>,
+  deadlines: store.Index<(Text, Date)>,
+}
 
 pub const everyone: Str = ""
 
 pub PromiseIndexes is store.Indexes<(Text, Text), Promise> {
   fn add_keys(edit self, _key: (Text, Text), promised: Promise) {
-    // One that has no window goes last.
-    closes = promised.window?.closes else Date { year: 9999, month: 12, day: 31 }
-    if promised.is_kept() {
-      @kept.add((everyone, closes))
-      @kept.add((promised.grower, closes))
-    } else {
-      @not_kept.add((everyone, closes))
-      @not_kept.add((promised.grower, closes))
+    is_kept = promised.is_kept()
+    for whose in [everyone, promised.grower[..]] {
+      if is_kept {
+        @kept.add((whose, promised.closes()))
+      } else {
+        @not_kept.add((whose, promised.closes()))
+        for day in promised.deadlines() { @deadlines.add((whose, day)) }
+      }
     }
   }
 }

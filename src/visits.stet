@@ -4,12 +4,14 @@ import format { Flat }
 import json { Json }
 import time { Date }
 import server/http { Created, Reply, Request, Response, SignedIn, Staff }
+import server/store { Page }
 import server/verbs { Verbs }
-import ./access { Agronomist }
+import ./access { Agronomist, Viewer }
 import ./calendar
 import ./paging { PageSize }
+import ./pending
 import ./promise { Visit }
-import ./state { database, everyone }
+import ./state { State, database, everyone }
 import ./views { ListedVisit }
 
 pub fn add_routes(edit router: http.Router<Text>) {
@@ -30,20 +32,27 @@ fn list(caller: SignedIn<Text>, request: Request, wanted: Wanted) -> Agenda {
   today = calendar.date_at(Clock.now())
   database.read(request, state => {
     viewer = access.viewer_for(caller)
-    whose = viewer.only_grower() else everyone
-    rows = match wanted.show {
-      :pending => state.promises.all_by(it => it.not_kept).under(whose)
-      :missed =>
-        state.promises.all_by(it => it.not_kept).under(whose).before((whose, today)).reversed()
-      :on_time => state.promises.all_by(it => it.kept).under(whose).reversed()
+    page = if wanted.show is :pending {
+      pending.page(state, viewer, today, wanted.from, wanted.limit)
+    } else {
+      history(state, viewer, today, wanted)
     }
 
-    page = rows.page(wanted.from, wanted.limit, ((id, stage), promised) => {
-      if (promised.status(today) is :missed) != (wanted.show is :missed) { return none }
-      some(views.listed_visit(state, viewer, id, stage, today))
-    })
-
     Agenda { is_updating: state.is_updating(), items: page.items, next: page.next }
+  })
+}
+
+fn history(state: State, viewer: Viewer, today: Date, wanted: Wanted) -> Page<ListedVisit> {
+  whose = viewer.only_grower() else everyone
+  rows = if wanted.show is :missed {
+    state.promises.all_by(it => it.not_kept).under(whose).before((whose, today))
+  } else {
+    state.promises.all_by(it => it.kept).under(whose)
+  }
+
+  rows.reversed().page(wanted.from, wanted.limit, ((id, stage), promised) => {
+    if (promised.status(today) is :missed) != (wanted.show is :missed) { return none }
+    some(views.listed_visit(state, viewer, id, stage, today))
   })
 }
 

@@ -52,7 +52,16 @@ test "pages lose and repeat no visit among those that close on the same day" {
   })
 }
 
-test "an overdue visit heads the pending list until its last announced day is over" {
+test "a cursor that's unreadable, or from before today, gets the first page of pending visits" {
+  from = each("nonsense", "~~", "2027-02-30~a~b", "2027-04-01~a", "1900-01-01~~")
+  with_server(() => {
+    office = stocked_office()
+    for planted_on in ["2026-12-31", "2027-02-10"] { _ = plant(office, planted_on) }
+    expect agenda(office).size == 3 and agenda(office, "from={from}") == agenda(office)
+  })
+}
+
+test "an overdue visit stays in the pending list until its last announced day is over" {
   with_server(() => {
     office = stocked_office()
     _ = plant(office, "2027-02-18", "south")
@@ -61,7 +70,7 @@ test "an overdue visit heads the pending list until its last announced day is ov
     _ = plant(office, "2027-02-08", "late")
     wait(day * 3)
     expect paged_agenda(office, "pending", 1)[..2]
-      == ["north V4 2027-02-23 2027-02-25 overdue", "south V4 2027-02-28 2027-03-04 due"]
+      == ["south V4 2027-02-28 2027-03-04 due", "north V4 2027-02-23 2027-02-25 overdue"]
     expect agenda(office, "show=missed") == ["late V4 2027-02-23 2027-02-25 missed"]
 
     wait(day)

@@ -1,0 +1,46 @@
+// The pending visits, in order of their deadlines. A promise can be in the index under two days,
+// and the store's own paging doesn't say which of them it has reached, so this has a cursor of its
+// own.
+import time { Date }
+import server/store { Page }
+import ./access { Viewer }
+import ./paging { PageSize }
+import ./state { State, everyone }
+import ./views { ListedVisit }
+
+// A visit's place in the list.
+data Rank { deadline: Date, field: Text, stage: Text }
+Rank is Ordered
+
+// No date, id or code has a tilde, which can go in a URL as it is.
+fn Rank.cursor(self) -> Text { "{@deadline}~{@field}~{@stage}" }
+
+fn rank_in(cursor: Str) -> Rank? {
+  [deadline, field, stage] = cursor.split('~').list() else return none
+  Rank { deadline: try Date.parse(deadline), field, stage }
+}
+
+// As in the other lists, a cursor that can't be read gets the first page.
+pub fn page(
+  state: State,
+  viewer: Viewer,
+  today: Date,
+  from: Str,
+  limit: PageSize,
+) -> Page<ListedVisit> {
+  whose = viewer.only_grower() else everyone
+  last_sent = rank_in(from)
+  start = max(last_sent?.deadline else today, today)
+  var items = List<ListedVisit>(), next = ""
+  for row in state.promises.all_by(it => it.deadlines).under(whose).from((whose, start)) {
+    (field, stage) = row.key()
+    rank = Rank { deadline: row.walk_key().1, field, stage }
+    if last_sent is some(sent) and rank <= sent { continue }
+    if row.read(promised => promised.deadline(today)) != rank.deadline { continue }
+    if items.size == limit { return Page { items, next } }
+    items.push(views.listed_visit(state, viewer, rank.field, rank.stage, today))
+    next = rank.cursor()
+  }
+
+  Page { items, next: none }
+}
