@@ -90,14 +90,14 @@ and it's only tested that routes give that the right rows, caller and date, and 
 **2. Later stages are counted from an observed one.**
 - Proved: an observed stage is dated as it was seen. Each count starts the day after the furthest
   observed stage on its way, or else the day after planting. Weather up to and including an observed
-  day moves no window from that stage on.
+  day moves no window from that stage on. The window that's announced is the saved forecast's.
 - Checked at each save: observing a stage leaves it no window but the latest from the next day on.
-- Only tested: that an observation is saved, and that the announced window is the forecast's.
+- Only tested: that an observation is accepted and saved if it's in order and within the season.
 
 **3. Each day's warmth is counted once.**
 - Proved: a season has each day once, in order, with that date's weather. A count adds each day
   once, and stops on the first that has enough warmth, or sooner if a later stage was seen. A
-  field's list of daily warmth has each of its days once, and its total is their sum.
+  field's list of daily warmth has each of its days once, and each total is the sum so far.
 - Only tested: fetching a season's readings from the store, and that a sweep reaches every field.
 
 **4. Estimates are marked.**

@@ -123,3 +123,14 @@ test "the forecast agrees with a crop that's grown a day at a time" (
     expect (closing.on, closing.is_estimate) == expected and opening.on <= closing.on
   }
 }
+
+test "observations are accepted exactly if they're in order and within the season" {
+  stages =
+    [("a", 50), ("b", 100), ("c", 150)].map(((code, need)) => Stage { code, warmth: Warmth(need) })
+  days: [Int?; 6] = [none, -1, 0, 1, 730, 731]
+  seen = [("a", each(days)), ("b", each(days)), ("c", each(days))].filter_map(
+    ((code, day)) => some((Text(code), try day))
+  )
+  is_possible = seen.map(it => it.1).is_sorted() and seen.all(it => 0 <= it.1 <= 730)
+  expect field_with(stages, seen.reversed()).has_dates_in_order() == is_possible
+}

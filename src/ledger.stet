@@ -56,11 +56,16 @@ fn add_up(
   claim result.days.size == (season.find_where(day => day.date > through) else season.size)
   claim every at, day in result.days {
     day.date == season[at].date
+      and day.low == season[at].temperatures.low
+      and day.high == season[at].temperatures.high
       and day.warmth == range.warmth_from(season[at].temperatures)
       and day.is_estimate == (season[at].source is not :measured)
   }
 
   claim result.total == result.days.sum(day => day.warmth)
+  claim every at, day in result.days {
+    day.total.units == day.warmth.units + if at == 0 { 0 } else { result.days[at - 1].total.units }
+  }
 
   var days = List<Entry>(), total = Warmth(0)
   for weather.Day { date, temperatures, source, station } in season {

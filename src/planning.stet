@@ -13,8 +13,18 @@ pub fn plan(edit state: State, id: Str, field: Field, cause: Cause, today: Date)
   claim only_announces(old state, state, id, today)
   claim if cause is :weather { keeps_every_day(old state, state) }
 
+  // Each stage that has a visit is promised, for the window of its saved forecast.
+  claim state.forecasts.row(id) is some(made) and every at, stage in field.variety.stages {
+    stage.visit_span is none or is_promised(state.promises.row((id, stage.code)), made[at])
+  }
+
   forecasts = forecast.for_field(field, state.season_of(field))
   for at, stage in field.variety.stages {
+    invariant every done in 0..at {
+      field.variety.stages[done].visit_span is none
+        or is_promised(state.promises.row((id, field.variety.stages[done].code)), forecasts[done])
+    }
+
     if stage.visit_span is none { continue }
     saved = state.promises.get((id, stage.code))
     var promised = saved else Promise(state.grower_of(id))
@@ -112,6 +122,13 @@ fn window_of(expected: Forecast) -> Window? {
   }
 
   Window { opens: try expected.reached?.on, closes: try expected.closes?.on }
+}
+
+spec fn is_promised(row: Promise?, expected: Forecast) -> Bool {
+  promised = row else return false
+  (some(opens), some(closes)) =
+    (expected.reached, expected.closes) else return promised.window is none
+  promised.window?.opens == opens.on and promised.window?.closes == closes.on
 }
 
 // Whatever day counted for a visit still does, whether or not a visit is recorded for it yet.
