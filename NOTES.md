@@ -1,6 +1,21 @@
 # Notes
 
 ## Open questions
+- **May anyone join and enter fields?** Here yes, and the office can't close an account. A
+  stranger's fields go on the agronomists' list, and three accounts with 40-stage fields fill
+  256 MiB in under a minute. New weather then stops reaching fields until there's room. The office
+  could approve each grower instead.
+- **Should undoing a mistake undo its effect on a visit?** Here it doesn't. If a wrong observation
+  or planting date puts a late visit in a window, the visit stays on time after that's corrected,
+  and a `not_visited` can stay `window_moved`. A withdrawn window could count only from the day that
+  it was announced, but then a correction could turn an on-time visit into a missed one.
+- **Who may remove a field that has missed visits or observations?** Here its grower or any
+  agronomist, if it has no visit, so an agronomist can erase a miss. It could be the office alone.
+- **Is a visit missed if its stage is never reached?** Here it's `out_of_reach`, and stays at the
+  end of the pending list even after the season, and even if it once had a window. It could be
+  called missed then, with a reason of its own.
+- **Should the limit of 100 corrections bind the office, or count a new name?** Here every PATCH
+  counts, even an empty one, and after that nobody can correct the field.
 - **Which window is "its announced window", when the forecast has moved several times?** An
   agronomist may have planned by any of them, so every one counts, and weather never takes one back.
   That's lenient: a visit made by an old forecast is on time even if the crop was early. Only an

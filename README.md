@@ -67,8 +67,8 @@ A visit's `status` is `upcoming`, `due`, `on_time` or `missed`. It's `overdue` i
 closed but one that was `announced` earlier still counts, and `out_of_reach` if the crop won't get
 that warm. A missed one has a sentence, the `window` that it speaks of, and a reason: `not_visited`,
 `visited_early`, `visited_late`, `window_moved` or `announced_too_late`. After the office changes
-anything, replies have `is_updating` until every field is forecast again, which takes about 2 seconds
-for 5,000 typical ones.
+anything, replies have `is_updating` until every field is forecast again, which takes about 2
+seconds for 5,000 typical ones.
 
 ## What is proved, and what isn't
 
