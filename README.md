@@ -91,7 +91,7 @@ and it's only tested that routes give that the right rows, caller and date, and 
 - Proved: an observed stage is dated as it was seen. Each count starts the day after the furthest
   observed stage on its way, or else the day after planting. Weather up to and including an observed
   day moves no window from that stage on. The window that's announced is the saved forecast's.
-- Checked at each save: observing a stage leaves it no window but the latest from the next day on.
+- Checked at each save: a new or changed observation withdraws all but its stage's latest window.
 - Only tested: that an observation is accepted and saved if it's in order and within the season.
 
 **3. Each day's warmth is counted once.**
