@@ -1,5 +1,5 @@
 import server/scenarios
-import ./scene { admin, hire, maize, with_server }
+import ./scene { admin, agenda, field_body, hire, maize, sign_up, stocked_office, with_server }
 
 with scenarios
 
@@ -16,5 +16,14 @@ test "the office gives out roles up to its own, and an admin can take them back"
     expect ana.put("/varieties/maize", maize).status() == 200
     expect admin().put("/members/{olga_id}/role", `{"role":"grower"}`).status() == 204
     expect olga.put("/varieties/maize", maize).status() == 403
+  })
+}
+
+test "a stranger can't put a visit on the firm's list" {
+  with_server(() => {
+    office = stocked_office()
+    refusal = sign_up("ann").post("/fields", field_body("north", "2027-02-10"))
+    expect agenda(office).is_empty()
+    expect refusal.status() == 403 and refusal.text_at("error") == "not_approved"
   })
 }
