@@ -53,6 +53,7 @@ role before may. Growers see only their own fields and visits.
 | `GET`, `POST /stations/:code/readings` | office | Daily °C. A second reading for a day replaces the first |
 | `DELETE /stations/:code/readings/:date` | office | Leaves that day to be estimated |
 | `GET /members`, `PUT /members/:id/role` | office | Gives a role, as in `{"role":"agronomist"}` |
+| `PUT`, `DELETE /members/:id/approval` | office | Approves a member, or takes that back. `GET /members` shows `is_approved` |
 
 A list has `items`, and `next` if there are more. Pass that as `?from=`, with a `limit` of up to 200.
 

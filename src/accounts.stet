@@ -1,4 +1,6 @@
-// Signing up, logging in and giving out roles. Everyone joins as a grower.
+// Signing up, logging in, and giving out roles and approval. Everyone joins as an unapproved
+// grower.
+import error
 import json { Json }
 import server/http { Anyone, NoLimit, Request, Response, SignedIn, Staff }
 import server/members
@@ -11,6 +13,8 @@ pub fn add_routes(edit router: http.Router<Text>) {
   router.write("POST /logout", log_out)
   router.read("GET /members", list)
   router.write("PUT /members/:id/role", set_role)
+  router.write("PUT /members/:id/approval", approve)
+  router.write("DELETE /members/:id/approval", take_approval_back)
 
   // These hash a password, so they get a longer time limit.
   router.with(members.slow, group => {
@@ -32,13 +36,19 @@ fn log_out(caller: SignedIn<Text>, request: Request) -> Response {
   members.log_out(request, caller, database)
 }
 
-data MemberView is Json { id: Text, name: Text, role: Role }
+data MemberView is Json { id: Text, name: Text, role: Role, is_approved: Bool }
 
 fn list(_: Staff<Text>, wanted: Wanted) -> Listing<MemberView> {
   page = database.members().list(wanted.from, wanted.limit)
+  state = database.state()
   items = page.items.map(member => {
     held = Role.all.first_where(known => known.rank == member.role) else panic("a rank has no role")
-    MemberView { id: member.id, name: member.name, role: held }
+    MemberView {
+      id: member.id,
+      name: member.name,
+      role: held,
+      is_approved: state.approvals.has(member.id),
+    }
   })
 
   Listing { items, next: page.next }
@@ -50,6 +60,22 @@ data NewRole is Json { role: Role }
 fn set_role(caller: Staff<Text>, request: Request, id: Str, new: NewRole) -> Response {
   database.write(request, caller, (_, tx) => {
     members.set_role(edit tx, id, new.role.rank, members.as_staff(caller), database)
+    http.empty(204)
+  })
+}
+
+fn approve(caller: Staff<Text>, request: Request, id: Str) -> Response {
+  database.write(request, caller, (state, tx) => {
+    _ = error.found(tx.members.get(id))
+    state.approvals.put(id, ())
+    http.empty(204)
+  })
+}
+
+fn take_approval_back(caller: Staff<Text>, request: Request, id: Str) -> Response {
+  database.write(request, caller, (state, tx) => {
+    _ = error.found(tx.members.get(id))
+    state.approvals.remove(id)
     http.empty(204)
   })
 }

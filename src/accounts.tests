@@ -1,5 +1,8 @@
-import server/scenarios
-import ./scene { admin, agenda, field_body, hire, maize, sign_up, stocked_office, with_server }
+import json
+import server/scenarios { TestClient }
+import ./scene {
+  admin, agenda, approval_of, field_body, hire, maize, sign_up, stocked_office, with_server,
+}
 
 with scenarios
 
@@ -16,6 +19,49 @@ test "the office gives out roles up to its own, and an admin can take them back"
     expect ana.put("/varieties/maize", maize).status() == 200
     expect admin().put("/members/{olga_id}/role", `{"role":"grower"}`).status() == 204
     expect olga.put("/varieties/maize", maize).status() == 403
+  })
+}
+
+// The names of the members who are listed as approved.
+fn approved(office: TestClient) -> List<Text> {
+  listed = office.get("/members")
+  List
+    .filled_by(listed.int_at("items.size"), at => at)
+    .filter(at => listed.json_at("items.{at}.is_approved") != "false")
+    .map(at => listed.text_at("items.{at}.name"))
+}
+
+test "only the office or an admin gives approval and takes it back, as often as they like" {
+  with_server(() => {
+    (ann, ana) = (sign_up("ann"), hire("ana", "agronomist"))
+    office = hire("olga", each("office", "admin"))
+    approval = approval_of(office, "ann")
+    for other in [ann, ana] { expect other.put(approval, "").status() == 403 }
+    expect approved(office).is_empty()
+
+    for _ in 0..2 { expect office.put(approval, "").status() == 204 }
+    for other in [ann, ana] { expect other.delete(approval).status() == 403 }
+    expect approved(office) == ["ann"]
+
+    for _ in 0..2 { expect office.delete(approval).status() == 204 }
+    expect approved(office).is_empty()
+    expect office.put("/members/nobody/approval", "").status() == 404
+    expect office.delete("/members/nobody/approval").status() == 404
+  })
+}
+
+test "a change of role leaves approval as it was" {
+  with_server(() => {
+    (office, _, _) = (admin(), sign_up("ann"), sign_up("bo"))
+    _ = office.put(approval_of(office, "ann"), "")
+    for role in ["agronomist", "office", "grower"] {
+      for name in ["ann", "bo"] {
+        path = approval_of(office, name).replace("approval", "role")
+        expect office.put(path, json.object().put("role", role).finish()).status() == 204
+      }
+
+      expect approved(office) == ["ann"]
+    }
   })
 }
 

@@ -18,6 +18,18 @@ pub fn log_in(name: Str) -> TestClient { enter("/login", name) }
 
 pub fn admin() -> TestClient { log_in("chief") }
 
+// The path of a member's approval.
+pub fn approval_of(office: TestClient, name: Str) -> Text {
+  listed = office.get("/members")
+  for at in 0..listed.int_at("items.size") {
+    if listed.text_at("items.{at}.name") == name {
+      return "/members/{listed.text_at("items.{at}.id")}/approval"
+    }
+  }
+
+  panic("nobody has joined by that name")
+}
+
 pub fn hire(name: Str, role: Str) -> TestClient {
   joined = anonymous().post("/join", "name={name}&password={name}+password", :form)
   body = json.object().put("role", role).finish()

@@ -56,6 +56,9 @@ pub SweepIndexes is store.Indexes<Text, Sweep> {
 }
 
 pub type State {
+  // The ids of the members whom the office has approved.
+  pub approvals: store.Table<Text, ()> = store.Table(),
+
   pub varieties: store.Table<Text, Variety> = store.Table(),
   pub stations: store.Table<Text, Station> = store.Table(),
   pub readings: store.Table<(Text, Date), Temperatures> = store.Table(),  // by station and day
@@ -136,10 +139,23 @@ pub State is saved_state.Stored {
 
   fn rules(before: State, after: State, edit tx: Tx) {
     // A new table won't compile until it's listed here.
-    State { varieties, stations: _, readings: _, fields, forecasts: _, promises, sweeps: _ } = after
+    State {
+      approvals,
+      varieties,
+      stations: _,
+      readings: _,
+      fields,
+      forecasts: _,
+      promises,
+      sweeps: _,
+    } = after
 
     by_office = tx.role >= Role.office.rank or after.has_same_office_data(before)
     tx.guard_rule("only the office supplies varieties and weather", by_office)
+
+    approved_by_office = tx.role >= Role.office.rank
+      or approvals.all_changes(before.approvals, (_, was, now) => was == now)
+    tx.guard_rule("only the office gives or takes approval", approved_by_office)
 
     by_grower = fields.all_changes(before.fields, (_, old_row, new_row) => {
       was = old_row else return true

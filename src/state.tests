@@ -26,6 +26,7 @@ fn broken_rule(user_id: Str, held: Role, make_edit: fn(edit State)) -> Text? {
   promised.announce(Window { opens: day, closes: day }, :field_entered, day)
   before.promises.put(("f", "R1"), promised)
   promised.visits.push(Visit { date: day, recorded_by: "ana" })
+  before.approvals.put("ann", ())
   before.varieties.put("maize", maize())
   before.fields.put("f", field_of("ann", "north"))
   before.promises.put(("f", "V4"), promised)
@@ -46,6 +47,13 @@ test "only the office supplies varieties and weather, or removes a visit" {
   expect is_allowed("ana", held, state => state.varieties.put("other", maize())) == expected
   expect is_allowed("ana", held, state => state.readings.put(("home", day), mild)) == expected
   expect is_allowed("ana", held, remove_field) == expected
+}
+
+test "only the office gives or takes approval" {
+  held = each(Role.all)
+  expected = held is :office | :admin
+  expect is_allowed("ann", held, state => state.approvals.put("cy", ())) == expected
+  expect is_allowed("ann", held, state => state.approvals.remove("ann")) == expected
 }
 
 fn remove_field(edit state: State) {
