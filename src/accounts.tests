@@ -1,7 +1,7 @@
 import json
 import server/scenarios { TestClient }
 import ./scene {
-  admin, agenda, approval_of, field_body, hire, maize, sign_up, stocked_office, with_server,
+  admin, agenda, approval_of, field_body, hire, maize, newcomer, stocked_office, with_server,
 }
 
 with scenarios
@@ -33,7 +33,7 @@ fn approved(office: TestClient) -> List<Text> {
 
 test "only the office or an admin gives approval and takes it back, as often as they like" {
   with_server(() => {
-    (ann, ana) = (sign_up("ann"), hire("ana", "agronomist"))
+    (ann, ana) = (newcomer("ann"), hire("ana", "agronomist"))
     office = hire("olga", each("office", "admin"))
     approval = approval_of(office, "ann")
     for other in [ann, ana] { expect other.put(approval, "").status() == 403 }
@@ -52,7 +52,7 @@ test "only the office or an admin gives approval and takes it back, as often as 
 
 test "a change of role leaves approval as it was" {
   with_server(() => {
-    (office, _, _) = (admin(), sign_up("ann"), sign_up("bo"))
+    (office, _, _) = (admin(), newcomer("ann"), newcomer("bo"))
     _ = office.put(approval_of(office, "ann"), "")
     for role in ["agronomist", "office", "grower"] {
       for name in ["ann", "bo"] {
@@ -68,7 +68,7 @@ test "a change of role leaves approval as it was" {
 test "a stranger can't put a visit on the firm's list" {
   with_server(() => {
     office = stocked_office()
-    refusal = sign_up("ann").post("/fields", field_body("north", "2027-02-10"))
+    refusal = newcomer("ann").post("/fields", field_body("north", "2027-02-10"))
     expect agenda(office).is_empty()
     expect refusal.status() == 403 and refusal.text_at("error") == "not_approved"
   })

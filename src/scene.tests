@@ -12,7 +12,14 @@ fn enter(path: Str, name: Str) -> TestClient {
   as_user(name).with_login(anonymous().post(path, "name={name}&password={name}+password", :form))
 }
 
-pub fn sign_up(name: Str) -> TestClient { enter("/join", name) }
+pub fn newcomer(name: Str) -> TestClient { enter("/join", name) }
+
+// A grower who has joined, and whom the office has approved.
+pub fn sign_up(name: Str) -> TestClient {
+  (grower, office) = (newcomer(name), admin())
+  expect office.put(approval_of(office, name), "").status() == 204
+  grower
+}
 
 pub fn log_in(name: Str) -> TestClient { enter("/login", name) }
 

@@ -157,6 +157,15 @@ pub State is saved_state.Stored {
       or approvals.all_changes(before.approvals, (_, was, now) => was == now)
     tx.guard_rule("only the office gives or takes approval", approved_by_office)
 
+    by_approved = fields.all_changes(before.fields, (_, old_row, new_row) => {
+      before.approvals.has(tx.user_id)
+        or tx.role >= Role.agronomist.rank
+        or (old_row is some(was) and is_swept(was, new_row, varieties))
+    })
+
+    kept_by_approved = tx.keeps_rule("a grower needs approval to change a field", by_approved)
+    proved require kept_by_approved
+
     by_grower = fields.all_changes(before.fields, (_, old_row, new_row) => {
       was = old_row else return true
       was.owner == tx.user_id

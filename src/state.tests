@@ -21,12 +21,17 @@ fn field_of(grower: Str, name: Str, planted_on: Date = day) -> Private<Field> {
 
 // The first rule that this edit breaks. Ann has one field, which was visited on time for V4, and
 // has no visit for R1.
-fn broken_rule(user_id: Str, held: Role, make_edit: fn(edit State)) -> Text? {
+fn broken_rule(
+  user_id: Str,
+  held: Role,
+  make_edit: fn(edit State),
+  is_approved: Bool = true,
+) -> Text? {
   var before = State {}, promised = Promise("ann")
   promised.announce(Window { opens: day, closes: day }, :field_entered, day)
   before.promises.put(("f", "R1"), promised)
   promised.visits.push(Visit { date: day, recorded_by: "ana" })
-  before.approvals.put("ann", ())
+  if is_approved { before.approvals.put(user_id, ()) }
   before.varieties.put("maize", maize())
   before.fields.put("f", field_of("ann", "north"))
   before.promises.put(("f", "V4"), promised)
@@ -59,6 +64,17 @@ test "only the office gives or takes approval" {
 fn remove_field(edit state: State) {
   state.fields.remove("f")
   _ = state.promises.remove_range(:under("f"))
+}
+
+test "only a grower needs approval to enter, change or remove a field" {
+  (held, action) = (each(Role.all), each(0..3))
+  broken = broken_rule("ann", held, is_approved: false, make_edit: state => match action {
+    0 => state.fields.put("g", field_of("ann", "south"))
+    1 => state.fields.put("f", field_of("ann", "east"))
+    else => remove_field(edit state)
+  })
+
+  expect (broken == "a grower needs approval to change a field") == (held is :grower)
 }
 
 test "a grower changes only their own fields, and can't give one away" {
