@@ -1,10 +1,6 @@
 # Notes
 
 ## Open questions
-- **May anyone join and enter fields?** Here yes, and the office can't close an account. A
-  stranger's fields go on the agronomists' list, and three accounts with 40-stage fields fill
-  256 MiB in under a minute. New weather then stops reaching fields until there's room. The office
-  could approve each grower instead.
 - **Should undoing a mistake undo its effect on a visit?** Here it doesn't. If a wrong observation
   or planting date puts a late visit in a window, the visit stays on time after that's corrected,
   and a `not_visited` can stay `window_moved`. A withdrawn window could count only from the day that
@@ -37,6 +33,8 @@
 4. An estimate is never passed off as a measurement, or used where there is one.
 5. The window that closes soonest is first on my list, and every missed one says why.
 6. Other growers can't see or change my fields.
+7. No grower enters, changes or removes a field unless the office has approved them, and only the
+   office or an admin gives or takes approval.
 
 ## Other rules
 - Dates are days in Brasília. A window includes its first and last days.
@@ -62,6 +60,9 @@
   it and enter it again. Once it has a visit, only the office can remove it.
 - A planted variety's numbers can be corrected, but not its stages' codes or which have visits.
 - Temperatures are from -60 to 60 °C, to a tenth. One bad or repeated day refuses a whole upload.
+- Everyone starts unapproved, also in data from before there were approvals, and only a grower needs
+  approval. A change of role leaves it as it was. Taking it back changes no field, forecast or visit.
+- An unapproved grower gets `not_approved` even if the field doesn't exist or the body is wrong.
 - A login lasts 30 days.
 - A body may have 64 KiB (about 1,400 readings), a variety 40 stages, a grower 5,000 fields and a
   field 100 corrections.

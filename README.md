@@ -36,7 +36,8 @@ api POST /fields/$id/stages/V4/visits '{"date":"2027-01-06"}'    # on_time
 ## Routes
 
 Everyone joins as a `grower`. An `agronomist`, the `office` and an `admin` may each do all that the
-role before may. Growers see only their own fields and visits.
+role before may. Growers see only their own fields and visits. Until the office approves a grower,
+they can read, but get 403 `not_approved` for entering, correcting or removing a field.
 
 | Route | Who | What |
 |-|-|-|
@@ -126,6 +127,13 @@ and it's only tested that routes give that the right rows, caller and date, and 
 - Only tested: that the lists and the writes give nothing away either, by running the server with
   and without another's fields, and that a grower can't touch another's visits. Nothing checks what
   a reply's timing shows.
+
+**7. A grower needs the office's approval.**
+- Proved: no route lets an unapproved grower enter, change or remove a field, and nobody else is
+  refused for want of approval.
+- Checked at each save: only the office or an admin gives or takes approval.
+- Only tested: that `not_approved` comes before a field's other refusals, and that taking approval
+  back or changing a role changes nothing else.
 
 Each save also checks that only the office supplies varieties and weather or removes a visit, and
 that a grower has at most 5,000 fields. Crashes, power cuts, disk faults and simultaneous writes are

@@ -1,4 +1,5 @@
-// Who may see a field: its grower, and everyone who works for the supplier.
+// Who may see a field: its grower, and everyone who works for the supplier. To enter or change one,
+// a grower also needs the office's approval.
 
 import error
 import server/http
@@ -21,8 +22,14 @@ pub fn viewer_for(caller: http.SignedIn<Text>) -> Viewer {
   Viewer { id: caller.id, rank: caller.role }
 }
 
-pub fn writer_for(tx: Tx) -> Viewer {
-  claim result.id == tx.user_id and result.rank == tx.role
+// This reads approval in the change itself, so none gets through after it's been taken back.
+pub fn writer_for(state: State, tx: Tx) -> Viewer {
+  claim succeeds == (tx.role > Role.grower.rank or state.approvals.has(tx.user_id))
+  claim if succeeds { result.id == tx.user_id and result.rank == tx.role }
+
+  if tx.role < agronomist_rank and not state.approvals.has(tx.user_id) {
+    fail error.forbidden("The office hasn't approved you.", code: "not_approved")
+  }
 
   Viewer { id: tx.user_id, rank: tx.role }
 }

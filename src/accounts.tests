@@ -1,7 +1,9 @@
 import json
-import server/scenarios { TestClient }
+import tasks
+import server/scenarios { TestClient, kill, start }
 import ./scene {
-  admin, agenda, approval_of, field_body, hire, maize, newcomer, stocked_office, with_server,
+  admin, agenda, approval_of, field_body, hire, maize, newcomer, outcome, plant, sign_up,
+  stocked_office, with_server,
 }
 
 with scenarios
@@ -70,6 +72,67 @@ test "a stranger can't put a visit on the firm's list" {
     office = stocked_office()
     refusal = newcomer("ann").post("/fields", field_body("north", "2027-02-10"))
     expect agenda(office).is_empty()
-    expect refusal.status() == 403 and refusal.text_at("error") == "not_approved"
+    expect outcome(refusal) == "403 not_approved"
+  })
+}
+
+test "approval outlasts a restart, and the firm's own people need none" {
+  with_server(() => {
+    (office, ann) = (stocked_office(), sign_up("ann"))
+    staff = hire("ana", each("agronomist", "office", "admin"))
+    kill()
+    start([])
+    expect approved(office) == ["ann"]
+    for member in [ann, staff] {
+      expect member.post("/fields", field_body("north", "2027-02-10")).status() == 201
+    }
+  })
+}
+
+test "taking approval back stops a grower's changes, and nothing else" {
+  with_server(() => {
+    (office, ann, ana) = (stocked_office(), sign_up("ann"), hire("ana", "agronomist"))
+    (field, others) = (plant(ann, "2027-02-10"), plant(ana, "2027-02-20", "south"))
+    reads: List<Text> = [field, "{field}/warmth", "/fields", "/visits", "/varieties", "/stations"]
+    before = reads.map(path => ann.get(path).body)
+    expect office.delete(approval_of(office, "ann")).status() == 204
+
+    for body in [field_body("east", "2027-02-10"), field_body("", "never")] {
+      expect outcome(ann.post("/fields", body)) == "403 not_approved"
+    }
+
+    for path in [field, others, "/fields/nowhere"] {
+      expect outcome(ann.patch(path, `{"name":"east"}`)) == "403 not_approved"
+      expect outcome(ann.patch(path, `{"name":""}`)) == "403 not_approved"
+      expect outcome(ann.delete(path)) == "403 not_approved"
+    }
+
+    expect reads.map(path => ann.get(path).body) == before
+    for reader in [ann, ana] {
+      expect agenda(reader)[0] == "north V4 2027-03-02 2027-03-06 upcoming"
+    }
+
+    expect ana.patch(field, `{"name":""}`).status() == 400
+    expect ana.patch(field, `{"name":"east"}`).status() == 200
+  })
+}
+
+test "no field is entered after the office is told that approval is taken back" {
+  set_time_limit(120s)
+  with_server(() => {
+    (office, ann) = (stocked_office(), sign_up("ann"))
+    approval = approval_of(office, "ann")
+    replies = simulate(() => tasks.map_index(3, at => {
+      if at > 0 {
+        return ann.post("/fields", field_body("north", "2027-02-10"))
+      }
+
+      taken = office.delete(approval)
+      if taken.end is :status(204) { office.get("/fields") } else { taken }
+    }))
+
+    if replies[0].end is :status(200) {
+      expect office.get("/fields").int_at("items.size") == replies[0].int_at("items.size")
+    }
   })
 }

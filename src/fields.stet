@@ -1,7 +1,7 @@
 // The routes with which growers enter their plantings.
 import error
 import json { Json }
-import server/http { Created, Reply, Request, Response, SignedIn }
+import server/http { Created, Later, Reply, Request, Response, SignedIn }
 import server/private_rows { Private }
 import server/verbs { Verbs }
 import ./access
@@ -47,8 +47,10 @@ fn show(caller: SignedIn<Text>, request: Request, id: Str) -> FieldView {
 
 data NewField is Json { name: FieldName, place: Place, variety: Code, planted_on: GivenDate }
 
-fn create(caller: SignedIn<Text>, request: Request, new: NewField) -> Response {
+fn create(caller: SignedIn<Text>, request: Request, body: Later<NewField>) -> Response {
   database.write(request, caller, (state, tx) => {
+    viewer = access.writer_for(state, tx)
+    new = body.read()
     variety =
       error.check_field("variety", state.varieties.get(new.variety), "isn't a known variety")
     if state.stations.size() == 0 {
@@ -67,7 +69,7 @@ fn create(caller: SignedIn<Text>, request: Request, new: NewField) -> Response {
     state.fields.insert(id, Private(tx.user_id, planted))
     today = calendar.date_at(tx.now)
     planning.plan(edit state, id, planted, :field_entered, today)
-    Created(views.field(state, access.writer_for(tx), id, today)).respond()
+    Created(views.field(state, viewer, id, today)).respond()
   })
 }
 
@@ -77,9 +79,10 @@ Correction is Json { null_is_none = false }
 // Each correction can add to a field's announcements, which are all kept.
 const max_corrections = 100
 
-fn correct(caller: SignedIn<Text>, request: Request, id: Str, correction: Correction) -> Response {
+fn correct(caller: SignedIn<Text>, request: Request, id: Str, body: Later<Correction>) -> Response {
   database.write(request, caller, (state, tx) => {
-    (viewer, today) = (access.writer_for(tx), calendar.date_at(tx.now))
+    (viewer, today) = (access.writer_for(state, tx), calendar.date_at(tx.now))
+    correction = body.read()
     found = access.find_field(state, viewer, id)
     if found.corrections >= max_corrections {
       fail error.conflict("This field has been corrected too often.", code: "too_many_corrections")
@@ -98,7 +101,7 @@ fn correct(caller: SignedIn<Text>, request: Request, id: Str, correction: Correc
 
 fn remove(caller: SignedIn<Text>, request: Request, id: Str) -> Response {
   database.write(request, caller, (state, tx) => {
-    viewer = access.writer_for(tx)
+    viewer = access.writer_for(state, tx)
     _ = access.find_field(state, viewer, id)
     was_visited =
       state.promises.all().under(id).values().any(promised => not promised.visits.is_empty())

@@ -85,6 +85,12 @@ pub fn plant(grower: TestClient, planted_on: Str, name: Str = "north") -> Text {
   "/fields/{grower.post("/fields", field_body(name, planted_on)).text_at("id")}"
 }
 
+// A reply's status, followed by its code if it's a refusal.
+pub fn outcome(reply: Reply) -> Text {
+  if reply.status() < 400 { return "{reply.status()}" }
+  "{reply.status()} {reply.text_at("error")}"
+}
+
 // A line for each visit in a list.
 pub fn agenda(client: TestClient, query: Str = "") -> List<Text> {
   lines_in(client.get("/visits?{query}"))

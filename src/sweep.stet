@@ -34,6 +34,8 @@ fn step(edit state: State, edit tx: Tx, key: Str) {
       if (old state).fields.row(field_id) is some(was) {
         identical(state.fields.row(field_id), some(was))
           or is_swept(was, state.fields.row(field_id), state.varieties)
+      } else {
+        state.fields.row(field_id) is none
       }
     }
 

@@ -62,7 +62,7 @@ data Recorded is Json { is_updating: Bool, listed: Flat<ListedVisit> }
 // A visit outside every window is recorded too, since it explains why the stage was missed.
 fn record(by: Agronomist, request: Request, id: Str, code: Str, new: NewVisit) -> Response {
   database.write(request, by.caller, (state, tx) => {
-    (viewer, today) = (access.writer_for(tx), calendar.date_at(tx.now))
+    (viewer, today) = (access.writer_for(state, tx), calendar.date_at(tx.now))
     field = access.find_field(state, viewer, id)
     var promised = error.found(state.promises.get((id, code)))
     error.check(new.date <= today, "A visit can't be in the future.", code: "future_date")
