@@ -1,6 +1,6 @@
-import server/scenarios
+import server/scenarios { day, wait }
 import ./scene {
-  admin, agenda, field_body, hire, maize, observe, plant, sign_up, stocked_office, visit,
+  admin, agenda, field_body, hire, maize, observe, outcome, plant, sign_up, stocked_office, visit,
   with_server,
 }
 
@@ -86,5 +86,37 @@ test "a grower can remove a field until it has been visited" {
     expect ann.delete(visited).status() == 409
     expect office.delete(visited).status() == 204
     expect agenda(office).is_empty() and agenda(office, "show=on_time").is_empty()
+  })
+}
+
+test "only the office removes a field with a missed window, even after it's corrected" {
+  with_server(() => {
+    (_, ann, ana) = (stocked_office(), sign_up("ann"), hire("ana", "agronomist"))
+    (first, second) = (plant(ann, "2027-02-10"), plant(ann, "2027-02-10"))
+    wait(day * 5)
+    expect ann.delete(first).status() == 204
+
+    wait(day)
+    expect ann.get(second).text_at("stages.1.visit.missed.reason") == "not_visited"
+    for member in [ana, ann] { expect outcome(member.delete(second)) == "409 has_history" }
+
+    expect ana.patch(second, `{"planted_on":"2027-03-01"}`).status() == 200
+    expect agenda(ana)[0] == "north V4 2027-03-21 2027-03-25 upcoming"
+    expect outcome(ana.delete(second)) == "409 has_history"
+    expect sign_up("bo").delete(second).status() == 404
+    expect hire("olga", each("office", "admin")).delete(second).status() == 204
+  })
+}
+
+test "only the office removes a field with an observed stage, and a visit is named first" {
+  with_server(() => {
+    (office, ann, ana) = (stocked_office(), sign_up("ann"), hire("ana", "agronomist"))
+    field = plant(ann, "2027-02-20")
+    expect observe(ana, field, "VE", "2027-02-26").status() == 200
+    for member in [ann, ana] { expect outcome(member.delete(field)) == "409 has_history" }
+
+    expect visit(ana, field, "V4", "2027-03-01").status() == 201
+    expect outcome(ann.delete(field)) == "409 visited"
+    expect office.delete(field).status() == 204
   })
 }
