@@ -18,6 +18,11 @@ pub fn explain(promised: Promise, today: Date) -> Explanation? {
     }
   }
 
+  // A miss that an agronomist is blamed for is history, which only the office can remove.
+  claim if result is some(given) and given.reason is :not_visited | :visited_early | :visited_late {
+    promised.has_history(today)
+  }
+
   if promised.status(today) is not :missed { return none }
   latest = promised.window else panic("only a window can be missed")
   history = promised.announcements

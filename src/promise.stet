@@ -93,6 +93,19 @@ pub fn Promise.has_other_windows(self) -> Bool {
   @announcements.any(announced => announced.window != @window and announced.withdrawn_on is none)
 }
 
+// Whether a window that could have been kept has run out, whatever has been announced since.
+pub fn Promise.has_history(self, today: Date) -> Bool {
+  claim result == any announced in @announcements {
+    announced.made_on <= announced.window.closes < today
+      and not (announced.withdrawn_on is some(withdrawn) and withdrawn < announced.window.closes)
+  }
+
+  @announcements.any(announced => {
+    announced.made_on <= announced.window.closes < today
+      and announced.covers(announced.window.closes)
+  })
+}
+
 // Whether all that `earlier` had announced is still on record, and is at most withdrawn today.
 pub fn Promise.keeps_record_of(self, earlier: Promise, today: Date) -> Bool {
   earlier.announcements.size <= @announcements.size
@@ -114,6 +127,12 @@ pub fn Promise.only_adds_to(self, earlier: Promise) -> Bool {
 pub proof fn past_days_still_count(was: Promise, now: Promise, today: Date, day: Date) {
   require now.keeps_record_of(was, today), day <= today, was.counts(day)
   claim now.counts(day)
+}
+
+// While the record is kept, neither a correction nor time undoes a promise's history.
+pub proof fn history_lasts(was: Promise, now: Promise, today: Date, later: Date) {
+  require now.keeps_record_of(was, today), today <= later, was.has_history(today)
+  claim now.has_history(later)
 }
 
 pub fn Promise.announce(edit self, window: Window?, cause: Cause, today: Date) {

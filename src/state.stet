@@ -198,6 +198,24 @@ pub State is saved_state.Stored {
     kept_on_record = tx.keeps_rule("an announced window stays on record", on_record)
     proved require kept_on_record
 
+    history_stays = tx.role >= Role.office.rank
+      or promises.all_changes(before.promises, (_, old_row, new_row) => {
+        (some(removed), none) = (old_row, new_row) else return true
+        not removed.has_history(calendar.date_at(tx.now))
+      })
+
+    kept_history = tx.keeps_rule("only the office removes a window that has run out", history_stays)
+    proved require kept_history
+
+    observed_stay = tx.role >= Role.office.rank
+      or fields.all_changes(before.fields, (_, old_row, new_row) => {
+        (some(removed), none) = (old_row, new_row) else return true
+        opened(removed).observed.is_empty()
+      })
+
+    kept_observed = tx.keeps_rule("only the office removes an observed field", observed_stay)
+    proved require kept_observed
+
     not_by_weather = promises.all_changes(before.promises, ((id, _), old_row, new_row) => {
       (some(was), some(now)) = (old_row, new_row) else return true
       if now.only_adds_to(was) { return true }

@@ -19,6 +19,13 @@ fn field_of(grower: Str, name: Str, planted_on: Date = day) -> Private<Field> {
   Private(grower, Field { name, place, variety_code: "maize", variety: maize(), planted_on })
 }
 
+fn observed_field() -> Private<Field> {
+  Private("ann", Field {
+    ..opened(field_of("ann", "north")),
+    observed: Map.of_pairs([("R1", day)]),
+  })
+}
+
 // The first rule that this edit breaks. Ann has one field, which was visited on time for V4, and
 // has no visit for R1.
 fn broken_rule(
@@ -26,6 +33,8 @@ fn broken_rule(
   held: Role,
   make_edit: fn(edit State),
   is_approved: Bool = true,
+  is_observed: Bool = false,
+  today: Date = day,
 ) -> Text? {
   var before = State {}, promised = Promise("ann")
   promised.announce(Window { opens: day, closes: day }, :field_entered, day)
@@ -33,10 +42,10 @@ fn broken_rule(
   promised.visits.push(Visit { date: day, recorded_by: "ana" })
   if is_approved { before.approvals.put(user_id, ()) }
   before.varieties.put("maize", maize())
-  before.fields.put("f", field_of("ann", "north"))
+  before.fields.put("f", if is_observed { observed_field() } else { field_of("ann", "north") })
   before.promises.put(("f", "V4"), promised)
 
-  var after = copy before, tx = saved_state.fake_tx(user_id, day.start_of_day() + 12h, held.rank)
+  var after = copy before, tx = saved_state.fake_tx(user_id, today.start_of_day() + 12h, held.rank)
   make_edit(edit after)
   saved_state.run_rules(before, after, edit tx)
   tx.broken_rule.map(rule => "{rule.text()}")
@@ -105,6 +114,18 @@ test "a window with no visit yet can't be forgotten, or withdrawn as of an earli
     == rule
 }
 
+test "only the office removes a window that has run out" {
+  (held, rule) = (each(Role.all), "only the office removes a window that has run out")
+  expect broken_rule("ann", held, remove_field, today: calendar.days_after(day, 1))
+    == if held is :office | :admin { none } else { some(rule) }
+}
+
+test "only the office removes an observed field" {
+  (held, rule) = (each(Role.all), "only the office removes an observed field")
+  expect broken_rule("ann", held, remove_field, is_observed: true)
+    == if held is :office | :admin { none } else { some(rule) }
+}
+
 test "a window is only withdrawn along with a change to how its field grows" {
   rule = "weather alone withdraws no window"
   expect broken_rule("chief", :admin, state => withdraw(edit state, day)) == rule
@@ -121,8 +142,7 @@ test "a window is only withdrawn along with a change to how its field grows" {
 test "an observation can't be saved while an older forecast of its stage stands" {
   for closes in [day, calendar.days_after(day, 1)] {
     broken = broken_rule("ana", :agronomist, state => {
-      seen = Field { ..opened(field_of("ann", "north")), observed: Map.of_pairs([("R1", day)]) }
-      state.fields.put("f", Private("ann", seen))
+      state.fields.put("f", observed_field())
       _ = state.promises.update(("f", "R1"), promised => {
         promised.announce(Window { opens: day, closes }, :weather, day)
       })
