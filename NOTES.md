@@ -5,8 +5,6 @@
   or planting date puts a late visit in a window, the visit stays on time after that's corrected,
   and a `not_visited` can stay `window_moved`. A withdrawn window could count only from the day that
   it was announced, but then a correction could turn an on-time visit into a missed one.
-- **Who may remove a field that has missed visits or observations?** Here its grower or any
-  agronomist, if it has no visit, so an agronomist can erase a miss. It could be the office alone.
 - **Is a visit missed if its stage is never reached?** Here it's `out_of_reach`, and stays at the
   end of the pending list even after the season, and even if it once had a window. It could be
   called missed then, with a reason of its own.
@@ -35,6 +33,8 @@
 6. Other growers can't see or change my fields.
 7. No grower enters, changes or removes a field unless the office has approved them, and only the
    office or an admin gives or takes approval.
+8. Once a window that we could have kept has run out, only the office or an admin can remove its
+   record.
 
 ## Other rules
 - Dates are days in Brasília. A window includes its first and last days.
@@ -57,7 +57,11 @@
   nobody came. Those three go by the latest window if it was announced in time, or else by the last
   that was.
 - A field is one planting, and belongs to whoever entered it. Its variety can't be swapped: remove
-  it and enter it again. Once it has a visit, only the office can remove it.
+  it and enter it again.
+- Only the office or an admin can remove a field that has a recorded visit, an observed stage or a
+  window that has run out. Others get `visited` for the first, or else `has_history`.
+- A window has run out if its last day is past, it was announced on or before that day, and it
+  wasn't withdrawn before that day. The visit's status now doesn't matter.
 - A planted variety's numbers can be corrected, but not its stages' codes or which have visits.
 - Temperatures are from -60 to 60 °C, to a tenth. One bad or repeated day refuses a whole upload.
 - Everyone starts unapproved, also in data from before there were approvals, and only a grower needs

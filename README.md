@@ -135,6 +135,12 @@ and it's only tested that routes give that the right rows, caller and date, and 
 - Only tested: that `not_approved` comes before a field's other refusals, and that taking approval
   back or changing a role changes nothing else.
 
+**8. Only the office removes a window that has run out.**
+- Proved: no route lets anyone but the office or an admin remove such a window, or a field that has
+  an observed stage. Whenever a visit is missed as `not_visited`, `visited_early` or `visited_late`,
+  it has such a window. A correction leaves it with one, unless the clock was set back.
+- Only tested: which refusal is given, and that other fields can still be removed.
+
 Each save also checks that only the office supplies varieties and weather or removes a visit, and
 that a grower has at most 5,000 fields. Crashes, power cuts, disk faults and simultaneous writes are
 tested in simulation.

@@ -101,12 +101,21 @@ fn correct(caller: SignedIn<Text>, request: Request, id: Str, body: Later<Correc
 
 fn remove(caller: SignedIn<Text>, request: Request, id: Str) -> Response {
   database.write(request, caller, (state, tx) => {
-    viewer = access.writer_for(state, tx)
-    _ = access.find_field(state, viewer, id)
-    was_visited =
-      state.promises.all().under(id).values().any(promised => not promised.visits.is_empty())
+    (viewer, today) = (access.writer_for(state, tx), calendar.date_at(tx.now))
+    found = access.find_field(state, viewer, id)
+    promises = state.promises.all().under(id).values()
+    was_visited = promises.any(promised => not promised.visits.is_empty())
     if was_visited and not viewer.is_office() {
       fail error.conflict("Only the office can remove a field that was visited.", code: "visited")
+    }
+
+    has_history =
+      not found.observed.is_empty() or promises.any(promised => promised.has_history(today))
+    if has_history and not viewer.is_office() {
+      fail error.conflict(
+        "Only the office can remove a field that was observed, or has a window that ran out.",
+        code: "has_history",
+      )
     }
 
     state.fields.remove(id)

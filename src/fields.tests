@@ -1,7 +1,7 @@
 import server/scenarios { day, wait }
 import ./scene {
-  admin, agenda, field_body, hire, maize, observe, outcome, plant, sign_up, stocked_office, visit,
-  with_server,
+  admin, agenda, field_body, hire, maize, observe, outcome, plant, set_weather, sign_up,
+  stocked_office, visit, with_server,
 }
 
 with scenarios
@@ -118,5 +118,49 @@ test "only the office removes a field with an observed stage, and a visit is nam
     expect visit(ana, field, "V4", "2027-03-01").status() == 201
     expect outcome(ann.delete(field)) == "409 visited"
     expect office.delete(field).status() == 204
+  })
+}
+
+test "a grower who enters a field after its window can start again" {
+  with_server(() => {
+    (_, ann) = (stocked_office(), sign_up("ann"))
+    field = plant(ann, "2027-01-20")
+    expect agenda(ann, "show=missed") == ["north V4 2027-02-09 2027-02-13 missed"]
+    expect ann.get(field).text_at("stages.1.visit.missed.reason") == "announced_too_late"
+    expect ann.delete(field).status() == 204
+  })
+}
+
+test "a window that was announced on its last day is history the day after" {
+  (planted_on, expected) = each(("2027-02-04", "204"), ("2027-02-05", "409 has_history"))
+  with_server(() => {
+    (_, ann) = (stocked_office(), sign_up("ann"))
+    field = plant(ann, planted_on)
+    wait(day)
+    expect outcome(ann.delete(field)) == expected
+  })
+}
+
+test "a window that was withdrawn before its last day isn't history" {
+  (corrected_on, expected) = each((3, "204"), (5, "204"), (6, "409 has_history"))
+  with_server(() => {
+    (_, ann) = (stocked_office(), sign_up("ann"))
+    field = plant(ann, "2027-02-10")
+    wait(day * (corrected_on - 1))
+    expect ann.patch(field, `{"planted_on":"2027-02-25"}`).status() == 200
+    expect agenda(ann)[0] == "north V4 2027-03-17 2027-03-21 upcoming"
+    wait(day * (7 - corrected_on))
+    expect outcome(ann.delete(field)) == expected
+  })
+}
+
+test "a window that weather has replaced still becomes history" {
+  with_server(() => {
+    (office, ann) = (stocked_office(), sign_up("ann"))
+    field = plant(ann, "2027-02-10")
+    set_weather(office, "10")
+    wait(day * 6)
+    expect agenda(ann)[0] == "north V4 2027-03-12 2027-03-16 upcoming"
+    expect outcome(ann.delete(field)) == "409 has_history"
   })
 }
