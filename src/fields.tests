@@ -77,6 +77,31 @@ test "a field takes a hundred corrections" {
   })
 }
 
+test "only a grower's real moves use up a field's corrections, and only those are then refused" {
+  with_server(() => {
+    (office, ann) = (stocked_office(), sign_up("ann"))
+    field = plant(ann, "2027-02-20")
+    (later, back) = (`{"planted_on":"2027-02-21"}`, `{"planted_on":"2027-02-20"}`)
+    for _ in 0..101 { expect outcome(ann.patch(field, `{}`)) == "200" }
+    for at in 0..101 {
+      expect ann.patch(field, `{"name":"` + "{at}" + `"}`).status() == 200
+    }
+
+    for _ in 0..101 { expect ann.patch(field, back).status() == 200 }
+    moved = office.patch(field, `{"place":{"latitude":-13.5,"longitude":-55}}`)
+    expect moved.json_at("place.latitude") == "-13.5"
+    for _ in 0..50 {
+      for body in [later, back] { expect ann.patch(field, body).status() == 200 }
+    }
+
+    before = ann.get(field).body
+    refusal = ann.patch(field, `{"name":"east","planted_on":"2027-02-22"}`)
+    expect outcome(refusal) == "409 too_many_corrections" and ann.get(field).body == before
+    expect ann.patch(field, `{"name":"east"}`).text_at("name") == "east"
+    expect office.patch(field, `{"planted_on":"2027-02-22"}`).text_at("planted_on") == "2027-02-22"
+  })
+}
+
 test "a grower can remove a field until it has been visited" {
   with_server(() => {
     (office, ann) = (stocked_office(), sign_up("ann"))
