@@ -1,6 +1,7 @@
 import server/scenarios { day, wait }
+import ./role { Role }
 import ./scene {
-  admin, agenda, field_body, hire, maize, observe, outcome, plant, set_weather, sign_up,
+  admin, agenda, field_body, hire, maize, observe, outcome, place_at, plant, set_weather, sign_up,
   stocked_office, visit, with_server,
 }
 
@@ -99,6 +100,51 @@ test "only a grower's real moves use up a field's corrections, and only those ar
     expect outcome(refusal) == "409 too_many_corrections" and ann.get(field).body == before
     expect ann.patch(field, `{"name":"east"}`).text_at("name") == "east"
     expect office.patch(field, `{"planted_on":"2027-02-22"}`).text_at("planted_on") == "2027-02-22"
+  })
+}
+
+// A part of a correction is left out, sent as it already is, or changed.
+type Part = left_out | same | changed
+data Attempt { by: Role, name: Part, place: Part, planted_on: Part }
+
+// Each part of the field has one of two values.
+fn Part.after(self, value: Int) -> Int {
+  if self is :changed { 1 - value } else { value }
+}
+
+test "a correction is refused just if it counts and a hundred have" (attempts: [Attempt; 12]) {
+  set_time_limit(120s)
+  with_server(() => {
+    clients = [sign_up("ann"), hire("ana", "agronomist"), hire("olga", "office"), stocked_office()]
+    field = plant(clients[0], "2027-02-20", "0")
+    var counted = 98, name = 0, south = 0, days = 0
+    for at in 1..=counted {
+      _ = clients[0].patch(field, `{"planted_on":"2027-02-` + "{20 + at % 2}" + `"}`)
+    }
+
+    for attempt in attempts {
+      asked = (attempt.name.after(name), attempt.place.after(south), attempt.planted_on.after(days))
+      var parts = List<Text>()
+      if attempt.name is not :left_out { parts.push(`"name":"` + "{asked.0}" + `"`) }
+      if attempt.place is not :left_out { parts.push(`"place":` + place_at("{-12 - asked.1}")) }
+      if attempt.planted_on is not :left_out {
+        parts.push(`"planted_on":"2027-02-` + "{20 + asked.2}" + `"`)
+      }
+
+      reply = clients[attempt.by.rank].patch(field, `{` + parts.join(",") + `}`)
+      counts = attempt.by is :grower | :agronomist and (asked.1, asked.2) != (south, days)
+      if counts and counted == 100 {
+        expect outcome(reply) == "409 too_many_corrections"
+      } else {
+        expect outcome(reply) == "200"
+        (name, south, days) = asked
+        if counts { counted += 1 }
+      }
+
+      shown = clients[0].get(field)
+      expect shown.text_at("name") == "{name}" and shown.int_at("place.latitude") == -12 - south
+      expect shown.text_at("planted_on") == "2027-02-{20 + days}"
+    }
   })
 }
 

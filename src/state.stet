@@ -242,6 +242,20 @@ pub State is saved_state.Stored {
 
     tx.guard_rule("only the office removes a visit", visits_stay or tx.role >= Role.office.rank)
 
+    only_moves_count = fields.all_changes(before.fields, (_, old_row, new_row) => {
+      (some(earlier), some(revised)) = (old_row, new_row) else return true
+      (was, now) = (opened(earlier), opened(revised))
+      counts =
+        tx.role < Role.office.rank and (now.place != was.place or now.planted_on != was.planted_on)
+      now.corrections - was.corrections == if counts { 1 } else { 0 }
+    })
+
+    kept_count = tx.keeps_rule(
+      "a correction counts just if it's a move, and not the office's",
+      only_moves_count,
+    )
+    proved require kept_count
+
     true_owner = fields.all_new_values(before.fields, row => row.owner, id => id == tx.user_id)
     kept_true_owner = tx.keeps_rule("a field belongs to whoever entered it", true_owner)
     proved require kept_true_owner

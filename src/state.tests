@@ -14,9 +14,21 @@ fn maize() -> Variety {
   }
 }
 
-fn field_of(grower: Str, name: Str, planted_on: Date = day) -> Private<Field> {
+fn field_of(
+  grower: Str,
+  name: Str,
+  planted_on: Date = day,
+  corrections: Size = 0,
+) -> Private<Field> {
   place = Place { latitude: 0.0, longitude: 0.0 }
-  Private(grower, Field { name, place, variety_code: "maize", variety: maize(), planted_on })
+  Private(grower, Field {
+    name,
+    place,
+    variety_code: "maize",
+    variety: maize(),
+    planted_on,
+    corrections,
+  })
 }
 
 fn observed_field() -> Private<Field> {
@@ -129,9 +141,9 @@ test "only the office removes an observed field" {
 test "a window is only withdrawn along with a change to how its field grows" {
   rule = "weather alone withdraws no window"
   expect broken_rule("chief", :admin, state => withdraw(edit state, day)) == rule
-  for planted_on in [day, calendar.days_after(day, -1)] {
+  for (planted_on, corrections) in [(day, 0), (calendar.days_after(day, -1), 1)] {
     broken = broken_rule("ann", :grower, state => {
-      state.fields.put("f", field_of("ann", "east", planted_on))
+      state.fields.put("f", field_of("ann", "east", planted_on, corrections))
       withdraw(edit state, day)
     })
 
@@ -151,6 +163,13 @@ test "an observation can't be saved while an older forecast of its stage stands"
     expect broken
       == if closes == day { none } else { some("an observed stage overrides its forecasts") }
   }
+}
+
+test "a correction counts just if a grower or an agronomist moves the field" {
+  (held, days, corrections) = (each(Role.all), each(0, 1), each(0..3))
+  revised = field_of("ann", "east", calendar.days_after(day, days), corrections)
+  expect is_allowed("ann", held, state => state.fields.put("f", revised))
+    == (corrections == if held is :office | :admin { 0 } else { days })
 }
 
 test "a grower has at most 5,000 fields" {
