@@ -8,8 +8,6 @@
 - **Is a visit missed if its stage is never reached?** Here it's `out_of_reach`, and stays at the
   end of the pending list even after the season, and even if it once had a window. It could be
   called missed then, with a reason of its own.
-- **Should the limit of 100 corrections bind the office, or count a new name?** Here every PATCH
-  counts, even an empty one, and after that nobody can correct the field.
 - **Which window is "its announced window", when the forecast has moved several times?** An
   agronomist may have planned by any of them, so every one counts, and weather never takes one back.
   That's lenient: a visit made by an old forecast is on time even if the crop was early. Only an
@@ -70,3 +68,5 @@
 - A login lasts 30 days.
 - A body may have 64 KiB (about 1,400 readings), a variety 40 stages, a grower 5,000 fields and a
   field 100 corrections.
+- A correction counts only if a grower or an agronomist changes the place or the planting date. Only
+  such a one is refused at the limit, and it's refused whole. Counts in older data stand.

@@ -141,6 +141,7 @@ and it's only tested that routes give that the right rows, caller and date, and 
   it has such a window. A correction leaves it with one, unless the clock was set back.
 - Only tested: which refusal is given, and that other fields can still be removed.
 
-Each save also checks that only the office supplies varieties and weather or removes a visit, and
-that a grower has at most 5,000 fields. Crashes, power cuts, disk faults and simultaneous writes are
-tested in simulation.
+Each save also checks that only the office supplies varieties and weather or removes a visit, that a
+grower has at most 5,000 fields, and that a correction counts just if a grower or an agronomist
+changes the place or the planting date. That only those are refused after 100 is only tested.
+Crashes, power cuts, disk faults and simultaneous writes are tested in simulation.

@@ -76,7 +76,13 @@ fn create(caller: SignedIn<Text>, request: Request, body: Later<NewField>) -> Re
 data Correction { name: FieldName?, place: Place?, planted_on: GivenDate? }
 Correction is Json { null_is_none = false }
 
-// Each correction can add to a field's announcements, which are all kept.
+fn Correction.moves(self, field: Field) -> Bool {
+  (@place is some(moved) and moved != field.place)
+    or (@planted_on is some(date) and date != field.planted_on)
+}
+
+// Each move can add to a field's announcements, which are all kept. The office's aren't limited, so
+// that a wrong field can always be put right.
 const max_corrections = 100
 
 fn correct(caller: SignedIn<Text>, request: Request, id: Str, body: Later<Correction>) -> Response {
@@ -84,7 +90,8 @@ fn correct(caller: SignedIn<Text>, request: Request, id: Str, body: Later<Correc
     (viewer, today) = (access.writer_for(state, tx), calendar.date_at(tx.now))
     correction = body.read()
     found = access.find_field(state, viewer, id)
-    if found.corrections >= max_corrections {
+    counts = correction.moves(found) and not viewer.is_office()
+    if counts and found.corrections >= max_corrections {
       fail error.conflict("This field has been corrected too often.", code: "too_many_corrections")
     }
 
@@ -92,7 +99,7 @@ fn correct(caller: SignedIn<Text>, request: Request, id: Str, body: Later<Correc
       if correction.name is some(name) { revised.name = name }
       if correction.place is some(moved) { revised.place = moved }
       if correction.planted_on is some(date) { revised.planted_on = date }
-      revised.corrections += 1
+      if counts { revised.corrections += 1 }
     })
 
     http.json_of(200, views.field(state, viewer, id, today))

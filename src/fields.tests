@@ -65,16 +65,17 @@ test "a corrected planting date moves the windows, and leaves a visit on time" {
   })
 }
 
-test "a field takes a hundred corrections" {
+test "a field takes a hundred moves, or any number from the office" {
+  (role, expected) = each(("agronomist", 409), ("office", 200))
   with_server(() => {
-    office = stocked_office()
-    field = plant(office, "2027-02-08")
-    moved = `{"place":{"latitude":-13.5,"longitude":-55}}`
-    for _ in 0..100 {
-      expect office.patch(field, moved).json_at("place.latitude") == "-13.5"
+    (field, member) = (plant(stocked_office(), "2027-02-08"), hire("ana", role))
+    for at in 0..100 {
+      latitude = "-{13 + at % 2}.5"
+      expect member.patch(field, `{"place":` + place_at(latitude) + `}`).json_at("place.latitude")
+        == latitude
     }
 
-    expect office.patch(field, moved).status() == 409
+    expect member.patch(field, `{"place":{"latitude":-14.5,"longitude":-56}}`).status() == expected
   })
 }
 

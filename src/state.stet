@@ -250,11 +250,7 @@ pub State is saved_state.Stored {
       now.corrections - was.corrections == if counts { 1 } else { 0 }
     })
 
-    kept_count = tx.keeps_rule(
-      "a correction counts just if it's a move, and not the office's",
-      only_moves_count,
-    )
-    proved require kept_count
+    tx.guard_rule("a correction counts just if it's a move, and not the office's", only_moves_count)
 
     true_owner = fields.all_new_values(before.fields, row => row.owner, id => id == tx.user_id)
     kept_true_owner = tx.keeps_rule("a field belongs to whoever entered it", true_owner)
