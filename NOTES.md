@@ -1,26 +1,5 @@
 # Notes
 
-## Open questions
-- **Should undoing a mistake undo its effect on a visit?** Here it doesn't. If a wrong observation
-  or planting date puts a late visit in a window, the visit stays on time after that's corrected,
-  and a `not_visited` can stay `window_moved`. A withdrawn window could count only from the day that
-  it was announced, but then a correction could turn an on-time visit into a missed one.
-- **Is a visit missed if its stage is never reached?** Here it's `out_of_reach`, and stays at the
-  end of the pending list even after the season, and even if it once had a window. It could be
-  called missed then, with a reason of its own.
-- **Which window is "its announced window", when the forecast has moved several times?** An
-  agronomist may have planned by any of them, so every one counts, and weather never takes one back.
-  That's lenient: a visit made by an old forecast is on time even if the crop was early. Only an
-  observation, or a correction to the field or its variety, withdraws a window.
-- **Where does an overdue visit rank?** Here by the last day on which it can still be on time, so it
-  comes after any window that closes sooner. It could head the list instead, since by the latest
-  forecast its crop is already past the stage.
-- **When does a window close?** The spec only gives the warmth that a stage needs. Here the office
-  also gives each promised stage a `visit_span`: the further warmth for which a visit is of use.
-- **Where do seasonal averages come from?** The office gives each station twelve monthly averages.
-  They aren't worked out from the readings, since a new station has none.
-- **May growers report a stage?** Not here, since an observation decides whether a visit was missed.
-
 ## Rules that must always hold
 1. A visit that I made within an announced window is never called missed because the weather was
    corrected, even if I only record it after the correction.
@@ -44,11 +23,19 @@
 - A stage that wasn't observed is dated no later than a later stage that was.
 - Observations have to be in the order of their stages and within the season. Two may share a day.
 - A planting may be in the future. A reading, an observation or a visit may not.
+- The office gives each promised stage its `visit_span`, and each station its twelve monthly
+  averages, which aren't worked out from the readings. Growers don't report stages.
+- Every announced window counts until it's withdrawn. Only an observation, or a correction to the
+  field or its variety, withdraws one.
 - An observation or a correction withdraws a stage's earlier windows only if it moves that stage's
   window or is the observation of that stage, and only from the next day. A change to a station
   counts as weather.
 - A visit is recorded for one stage, at most once a day. It also becomes on time if a window that's
   announced later includes it.
+- Undoing a mistaken observation or correction doesn't take back an on-time visit or an excuse.
+- A visit whose stage is never reached stays `out_of_reach`, at the end of the pending list, and
+  isn't missed, even after the season or if it once had a window.
+- An overdue visit ranks by its last day that counts.
 - Pending visits that close on the same day go in the order that their fields were entered.
 - A missed visit gets the first reason that fits: no window was announced before it was over; the
   last that was got withdrawn, on a day that cut a window short; a visit was late; one was early;
@@ -57,13 +44,15 @@
 - A field is one planting, and belongs to whoever entered it. Its variety can't be swapped: remove
   it and enter it again.
 - Only the office or an admin can remove a field that has a recorded visit, an observed stage or a
-  window that has run out. Others get `visited` for the first, or else `has_history`.
+  window that has run out. Others get `visited` for the first, or else `has_history`. An observation
+  that has been removed no longer counts.
 - A window has run out if its last day is past, it was announced on or before that day, and it
   wasn't withdrawn before that day. The visit's status now doesn't matter.
 - A planted variety's numbers can be corrected, but not its stages' codes or which have visits.
 - Temperatures are from -60 to 60 °C, to a tenth. One bad or repeated day refuses a whole upload.
 - Everyone starts unapproved, also in data from before there were approvals, and only a grower needs
-  approval. A change of role leaves it as it was. Taking it back changes no field, forecast or visit.
+  approval. A change of role leaves it as it was. Taking it back changes no field, forecast or
+  visit, so that grower's visits stay on the firm's list until their fields are removed.
 - An unapproved grower gets `not_approved` even if the field doesn't exist or the body is wrong.
 - A login lasts 30 days.
 - A body may have 64 KiB (about 1,400 readings), a variety 40 stages, a grower 5,000 fields and a

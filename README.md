@@ -37,7 +37,8 @@ api POST /fields/$id/stages/V4/visits '{"date":"2027-01-06"}'    # on_time
 
 Everyone joins as a `grower`. An `agronomist`, the `office` and an `admin` may each do all that the
 role before may. Growers see only their own fields and visits. Until the office approves a grower,
-they can read, but get 403 `not_approved` for entering, correcting or removing a field.
+they can read, but get 403 `not_approved` for entering, correcting or removing a field. Only the
+office or an admin removes a field with a visit, an observed stage or a window that has run out.
 
 | Route | Who | What |
 |-|-|-|
@@ -71,6 +72,11 @@ that warm. A missed one has a sentence, the `window` that it speaks of, and a re
 `visited_early`, `visited_late`, `window_moved` or `announced_too_late`. After the office changes
 anything, replies have `is_updating` until every field is forecast again, which takes about 2
 seconds for 5,000 typical ones.
+
+Undoing a mistaken observation or correction doesn't take back an on-time visit or an excuse. If the
+mistake put a late visit inside a window, that visit stays `on_time`, and a `not_visited` can stay
+`window_moved`. The visit's `announced` shows what happened: each window, the day and the cause of
+its announcement, and the day that it was withdrawn.
 
 ## What is proved, and what isn't
 

@@ -165,6 +165,21 @@ test "an early visit is on time if it found the crop at the stage" {
   })
 }
 
+test "undoing a mistaken correction leaves a visit on time, and shows both moves" {
+  with_server(() => {
+    office = stocked_office()
+    field = plant(office, "2027-02-08")
+    wait(day * 5)
+    expect visit(office, field, "V4", "2027-03-06").text_at("visit.missed.reason") == "visited_late"
+    _ = office.patch(field, `{"planted_on":"2027-02-12"}`)
+    undone = office.patch(field, `{"planted_on":"2027-02-08"}`)
+    expect undone.text_at("stages.1.visit.status") == "on_time"
+    expect undone.int_at("stages.1.visit.announced.size") == 3
+    expect undone.text_at("stages.1.visit.announced.1.cause") == "field_corrected"
+    expect undone.text_at("stages.1.visit.announced.1.withdrawn_on") == "2027-03-06"
+  })
+}
+
 test "an impossible visit is refused, and only the office removes a mistaken one" {
   with_server(() => {
     (office, ana, ann) = (stocked_office(), hire("ana", "agronomist"), sign_up("ann"))
