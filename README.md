@@ -135,7 +135,7 @@ and it's only tested that routes give that the right rows, caller and date, and 
   a reply's timing shows.
 
 **7. A grower needs the office's approval.**
-- Proved: no route lets an unapproved grower enter, change or remove a field, and nobody else is
+- Proved: no route lets an unapproved grower enter, change or remove a field. Nobody else is
   refused for want of approval.
 - Checked at each save: only the office or an admin gives or takes approval.
 - Only tested: that `not_approved` comes before a field's other refusals, and that taking approval
