@@ -12,6 +12,11 @@
    office or an admin gives or takes approval.
 8. Once a window that we could have kept has run out, only the office or an admin can remove its
    record.
+9. A visit that I make on its planned day is on time, if nothing has changed since the plan.
+10. No day of my plan has more visits than its room, and no visit is in the plan twice.
+11. No other choice of usable days would fit more visits into my plan.
+12. Only the office or an admin assigns a field, and no grower has one assigned to them. Nobody but
+    me, the office or an admin sets my calendar.
 
 ## Other rules
 - Dates are days in Brasília. A window includes its first and last days.
@@ -59,3 +64,14 @@
   field 100 corrections.
 - A correction counts only if a grower or an agronomist changes the place or the planting date. Only
   such a one is refused at the limit, and it's refused whole. Counts in older data stand.
+- Fields start unassigned, also in older data. Assigning isn't a correction, and moves or withdraws
+  no window. Someone in the office, or an admin, may have fields, a calendar and a plan too.
+- `?agronomist=` goes by who has the field now, also for missed and on-time visits. If it's empty,
+  it filters nothing.
+- `me` stands for the caller only in that filter and in a calendar's or a plan's path. As the
+  `member` of an assignment, it's an unknown member.
+- An assignment, a calendar or a plan is refused with the first that fits of 403, 400, 404 and 409.
+- A calendar's 366 dates are counted as they're sent, with any repeats. They may be in the past.
+- A visit dated today takes from its recorder's room whether or not it was on time. Removing it, or
+  its field, gives the room back.
+- An overdue visit for which today doesn't count is unplaced, even if a later day of the plan counts.
