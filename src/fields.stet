@@ -11,7 +11,7 @@ import ./field { Field, FieldName }
 import ./paging { Listing, Wanted }
 import ./place { Place }
 import ./planning
-import ./state { database }
+import ./state { database, read_with_members }
 import ./views { FieldView }
 
 pub fn add_routes(edit router: http.Router<Text>) {
@@ -24,16 +24,16 @@ pub fn add_routes(edit router: http.Router<Text>) {
 
 fn list(caller: SignedIn<Text>, request: Request, wanted: Wanted) -> Listing<FieldView> {
   today = calendar.date_at(Clock.now())
-  database.read(request, state => {
+  read_with_members(request, (state, people) => {
     viewer = access.viewer_for(caller)
     Wanted { from, limit } = wanted
     page = if viewer.only_grower() is some(grower) {
       own = state.fields.all_with_key(it => it.grower, grower)
-      own.reversed().page(from, limit, (id, _) => views.field(state, viewer, id, today))
+      own.reversed().page(from, limit, (id, _) => views.field(state, people, viewer, id, today))
     } else {
       state.fields.all()
         .reversed()
-        .page(from, limit, (id, _) => views.field(state, viewer, id, today))
+        .page(from, limit, (id, _) => views.field(state, people, viewer, id, today))
     }
 
     paging.listing(page)
@@ -42,7 +42,10 @@ fn list(caller: SignedIn<Text>, request: Request, wanted: Wanted) -> Listing<Fie
 
 fn show(caller: SignedIn<Text>, request: Request, id: Str) -> FieldView {
   today = calendar.date_at(Clock.now())
-  database.read(request, state => views.field(state, access.viewer_for(caller), id, today))
+  read_with_members(
+    request,
+    (state, people) => views.field(state, people, access.viewer_for(caller), id, today),
+  )
 }
 
 data NewField is Json { name: FieldName, place: Place, variety: Code, planted_on: GivenDate }
@@ -69,7 +72,7 @@ fn create(caller: SignedIn<Text>, request: Request, body: Later<NewField>) -> Re
     state.fields.insert(id, Private(tx.user_id, planted))
     today = calendar.date_at(tx.now)
     planning.plan(edit state, id, planted, :field_entered, today)
-    Created(views.field(state, viewer, id, today)).respond()
+    Created(views.field(state, tx.members, viewer, id, today)).respond()
   })
 }
 
@@ -102,7 +105,7 @@ fn correct(caller: SignedIn<Text>, request: Request, id: Str, body: Later<Correc
       if counts { revised.corrections += 1 }
     })
 
-    http.json_of(200, views.field(state, viewer, id, today))
+    http.json_of(200, views.field(state, tx.members, viewer, id, today))
   })
 }
 

@@ -236,3 +236,18 @@ test "a window that weather has replaced still becomes history" {
     expect outcome(ann.delete(field)) == "409 has_history"
   })
 }
+
+test "fields and listed visits show their grower's name" {
+  with_server(() => {
+    (office, ann) = (stocked_office(), sign_up("ann"))
+    entered = ann.post("/fields", field_body("north", "2027-02-09"))
+    field = "/fields/{entered.text_at("id")}"
+    for reply in [entered, office.get(field), visit(office, field, "V4", "2027-03-01")] {
+      expect reply.text_at("grower_name") == "ann"
+    }
+
+    for list in ["/fields", "/visits", "/visits?show=on_time"] {
+      expect office.get(list).text_at("items.0.grower_name") == "ann"
+    }
+  })
+}

@@ -29,7 +29,7 @@ fn save(by: Agronomist, request: Request, id: Str, code: Str, seen: Observation)
     )
 
     planning.save_observation(edit state, id, field, code, seen.reached_on, today)
-    http.json_of(200, views.field(state, viewer, id, today))
+    http.json_of(200, views.field(state, tx.members, viewer, id, today))
   })
 }
 

@@ -2,6 +2,7 @@
 // and the store's own paging doesn't say which of them it has reached, so this has a cursor of its
 // own.
 import time { Date }
+import server/members { Members }
 import server/store { Page }
 import ./access { Viewer }
 import ./paging { PageSize }
@@ -23,6 +24,7 @@ fn rank_in(cursor: Str) -> Rank? {
 // As in the other lists, a cursor that can't be read gets the first page.
 pub fn page(
   state: State,
+  people: Members,
   viewer: Viewer,
   today: Date,
   from: Str,
@@ -38,7 +40,7 @@ pub fn page(
     if last_sent is some(sent) and rank <= sent { continue }
     if row.read(promised => promised.deadline(today)) != rank.deadline { continue }
     if items.size == limit { return Page { items, next } }
-    items.push(views.listed_visit(state, viewer, rank.field, rank.stage, today))
+    items.push(views.listed_visit(state, people, viewer, rank.field, rank.stage, today))
     next = rank.cursor()
   }
 

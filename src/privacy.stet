@@ -3,6 +3,7 @@
 import error
 import time { Date }
 import server/http { SignedIn }
+import server/members { Members }
 import ./access
 import ./ledger { Ledger }
 import ./role { Role }
@@ -14,10 +15,18 @@ pub type Get = field | warmth
 
 type Outcome = field(FieldView) | warmth(Ledger) | refused(error.Error)
 
-fn outcome_of(state: State, caller: SignedIn<Text>, get: Get, id: Str, day: Date) -> Outcome {
+fn outcome_of(
+  state: State,
+  people: Members,
+  caller: SignedIn<Text>,
+  get: Get,
+  id: Str,
+  day: Date,
+) -> Outcome {
   viewer = access.viewer_for(caller)
   match get {
-    :field => :field(views.field(state, viewer, id, day) catch refusal { return :refused(refusal) })
+    :field =>
+      :field(views.field(state, people, viewer, id, day) catch refusal { return :refused(refusal) })
     :warmth =>
       :warmth(ledger.of_field(state, viewer, id, day) catch refusal { return :refused(refusal) })
   }
@@ -26,6 +35,7 @@ fn outcome_of(state: State, caller: SignedIn<Text>, get: Get, id: Str, day: Date
 // A grower gets the same reply or refusal as if another's field had never been entered.
 pub fn another_field_changes_no_reply(
   edit state: State,
+  people: Members,
   caller: SignedIn<Text>,
   get: Get,
   asked: Str,
@@ -37,10 +47,10 @@ pub fn another_field_changes_no_reply(
   stored = state.fields.get(hidden) else return proof_only(true)
   if stored.owner == caller.id or caller.role != Role.grower.rank { return proof_only(true) }
 
-  before = outcome_of(state, caller, get, asked, day)
+  before = outcome_of(state, people, caller, get, asked, day)
   state.fields.remove(hidden)
   state.forecasts.remove(hidden)
   _ = state.promises.remove_range(:under(hidden))
-  after = outcome_of(state, caller, get, asked, day)
+  after = outcome_of(state, people, caller, get, asked, day)
   proof_only(identical(before, after))
 }

@@ -1,5 +1,8 @@
 // The stored data, and the rules that every change to it has to pass.
+import error
 import time { Date }
+import server/http
+import server/members { Members }
 import server/private_rows { Private }
 import server/saved_state { Tx }
 import server/store
@@ -77,6 +80,17 @@ pub type State {
 pub State is store.Tables
 
 pub const database = saved_state.Database<State>.new()
+
+// A read that needs the members too. They're fetched last, so they have everyone whom the state
+// names.
+pub fn read_with_members<T: Copy + Owned>(
+  request: http.Request,
+  look: pure fn(State, Members) -> T fails error.Error,
+) -> T {
+  saved = database.state()
+  people = database.members()
+  saved_state.read(request, saved, state => look(state, people))
+}
 
 pub fn State.is_updating(self) -> Bool { @sweeps.size() > 0 }
 

@@ -1,6 +1,7 @@
 // Fields and visits as replies show them.
 import json { Json }
 import time { Date }
+import server/members { Members }
 import ./access { Viewer }
 import ./forecast { Forecast }
 import ./missed { Explanation }
@@ -11,6 +12,7 @@ import ./state { State }
 pub data FieldView {
   id: Text,
   grower: Text,
+  grower_name: Text,
   name: Text,
   place: Place,
   variety: Text,
@@ -39,7 +41,7 @@ pub data VisitView {
   announced: List<Announcement>,
 }
 
-pub fn field(state: State, viewer: Viewer, id: Str, today: Date) -> FieldView {
+pub fn field(state: State, people: Members, viewer: Viewer, id: Str, today: Date) -> FieldView {
   // Each stage is shown with the date of its saved forecast, and with its mark.
   claim if succeeds {
     state.forecasts.row(id) is some(saved) and every at, stage in result.stages {
@@ -67,9 +69,11 @@ pub fn field(state: State, viewer: Viewer, id: Str, today: Date) -> FieldView {
     }
   })
 
+  grower = state.grower_of(id)
   FieldView {
     id,
-    grower: state.grower_of(id),
+    grower,
+    grower_name: name_of(people, grower),
     name: found.name,
     place: found.place,
     variety: found.variety_code,
@@ -83,6 +87,7 @@ pub data ListedVisit {
   field: Text,
   field_name: Text,
   grower: Text,
+  grower_name: Text,
   place: Place,
   stage: Text,
   visit: VisitView,
@@ -90,21 +95,34 @@ pub data ListedVisit {
 
 pub ListedVisit is Json
 
-pub fn listed_visit(state: State, viewer: Viewer, id: Str, stage: Str, today: Date) -> ListedVisit {
+pub fn listed_visit(
+  state: State,
+  people: Members,
+  viewer: Viewer,
+  id: Str,
+  stage: Str,
+  today: Date,
+) -> ListedVisit {
   found = access.find_field(state, viewer, id)
   at = found.variety.find_stage(stage) else panic("a promise is for one of its field's stages")
   expected =
     state.forecasts.read(id, all => copy all[at]) else panic("a field is planned as it's entered")
   shown = state.promises.read((id, stage), promised => visit(promised, expected, today))
     else panic("the caller has found this promise")
+  grower = state.grower_of(id)
   ListedVisit {
     field: id,
     field_name: found.name,
-    grower: state.grower_of(id),
+    grower,
+    grower_name: name_of(people, grower),
     place: found.place,
     stage,
     visit: shown,
   }
+}
+
+fn name_of(people: Members, id: Str) -> Text {
+  people.get(id)?.name else panic("a member is never removed")
 }
 
 fn visit(promised: Promise, expected: Forecast, today: Date) -> VisitView {

@@ -4,6 +4,7 @@ import format { Flat }
 import json { Json }
 import time { Date }
 import server/http { Created, Reply, Request, Response, SignedIn, Staff }
+import server/members { Members }
 import server/store { Page }
 import server/verbs { Verbs }
 import ./access { Agronomist, Viewer }
@@ -11,7 +12,7 @@ import ./calendar
 import ./paging { PageSize }
 import ./pending
 import ./promise { Visit }
-import ./state { State, database, everyone }
+import ./state { State, database, everyone, read_with_members }
 import ./views { ListedVisit }
 
 pub fn add_routes(edit router: http.Router<Text>) {
@@ -30,19 +31,25 @@ data Agenda is Json { is_updating: Bool, items: List<ListedVisit>, next: Text? }
 // Pending visits are ranked by how soon they close. The others are history, so the latest is first.
 fn list(caller: SignedIn<Text>, request: Request, wanted: Wanted) -> Agenda {
   today = calendar.date_at(Clock.now())
-  database.read(request, state => {
+  read_with_members(request, (state, people) => {
     viewer = access.viewer_for(caller)
     page = if wanted.show is :pending {
-      pending.page(state, viewer, today, wanted.from, wanted.limit)
+      pending.page(state, people, viewer, today, wanted.from, wanted.limit)
     } else {
-      history(state, viewer, today, wanted)
+      history(state, people, viewer, today, wanted)
     }
 
     Agenda { is_updating: state.is_updating(), items: page.items, next: page.next }
   })
 }
 
-fn history(state: State, viewer: Viewer, today: Date, wanted: Wanted) -> Page<ListedVisit> {
+fn history(
+  state: State,
+  people: Members,
+  viewer: Viewer,
+  today: Date,
+  wanted: Wanted,
+) -> Page<ListedVisit> {
   whose = viewer.only_grower() else everyone
   rows = if wanted.show is :missed {
     state.promises.all_by(it => it.not_kept).under(whose).before((whose, today))
@@ -52,7 +59,7 @@ fn history(state: State, viewer: Viewer, today: Date, wanted: Wanted) -> Page<Li
 
   rows.reversed().page(wanted.from, wanted.limit, ((id, stage), promised) => {
     if (promised.status(today) is :missed) != (wanted.show is :missed) { return none }
-    some(views.listed_visit(state, viewer, id, stage, today))
+    some(views.listed_visit(state, people, viewer, id, stage, today))
   })
 }
 
@@ -78,7 +85,7 @@ fn record(by: Agronomist, request: Request, id: Str, code: Str, new: NewVisit) -
 
     promised.visits.push(Visit { date: new.date, recorded_by: tx.user_id })
     state.promises.put((id, code), promised)
-    listed = views.listed_visit(state, viewer, id, code, today)
+    listed = views.listed_visit(state, tx.members, viewer, id, code, today)
     Created(Recorded { is_updating: state.is_updating(), listed: Flat(listed) }).respond()
   })
 }
