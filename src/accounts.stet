@@ -3,7 +3,7 @@
 import error
 import json { Json }
 import server/http { Anyone, NoLimit, Request, Response, SignedIn, Staff }
-import server/members
+import server/members { Members }
 import server/verbs { Verbs }
 import ./paging { Listing, Wanted }
 import ./role { Role }
@@ -54,12 +54,23 @@ fn list(_: Staff<Text>, wanted: Wanted) -> Listing<MemberView> {
   Listing { items, next: page.next }
 }
 
+// Only an agronomist, or a member with a higher role, has assigned fields, a calendar and a plan.
+pub fn check_agronomist(people: Members, id: Str) {
+  if error.found(people.get(id)).role < Role.agronomist.rank {
+    fail error.conflict("That member is a grower.", code: "not_agronomist")
+  }
+}
+
 data NewRole is Json { role: Role }
 
 // The library refuses a role above the caller's, and a member who isn't below them.
 fn set_role(caller: Staff<Text>, request: Request, id: Str, new: NewRole) -> Response {
-  database.write(request, caller, (_, tx) => {
+  database.write(request, caller, (state, tx) => {
     members.set_role(edit tx, id, new.role.rank, members.as_staff(caller), database)
+    if new.role is :grower {
+      for field in state.fields_assigned_to(id) { state.assignments.remove(field) }
+    }
+
     http.empty(204)
   })
 }

@@ -129,6 +129,7 @@ fn remove(caller: SignedIn<Text>, request: Request, id: Str) -> Response {
     }
 
     state.fields.remove(id)
+    state.assignments.remove(id)
     state.forecasts.remove(id)
     _ = state.promises.remove_range(:under(id))
     http.empty(204)

@@ -12,6 +12,7 @@ import server/private_rows
 import server/saved_state
 import ./access
 import ./accounts
+import ./assignments
 import ./fields
 import ./ledger
 import ./observations
@@ -37,6 +38,7 @@ fn add_routes(edit router: http.Router<Text>) {
   varieties.add_routes(edit router)
   stations.add_routes(edit router)
   fields.add_routes(edit router)
+  assignments.add_routes(edit router)
   ledger.add_routes(edit router)
   observations.add_routes(edit router)
   visits.add_routes(edit router)

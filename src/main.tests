@@ -5,19 +5,24 @@ import server/request_search
 import server/scenarios { anonymous }
 import server/two_worlds
 import ./scene {
-  log_in, observe, plant, reading, sign_up, stocked_office, upload, visit, with_server,
+  assign_to, id_of, log_in, observe, plant, reading, sign_up, stocked_office, upload, visit,
+  with_server,
 }
 
 fn set_up_customer(name: Str) -> Customer {
   (grower, spare, office) = (sign_up(name), log_in(name), stocked_office())
   _ = upload(office, "home", [reading("2027-02-20", "20", "30")])
   field = plant(grower, "2027-02-08", "{name} north")
+  _ = assign_to(office, field, id_of(office, "chief"))
   _ = observe(office, field, "VE", "2027-02-12")
   _ = visit(office, field, "V4", "2027-03-01")
   Customer {
     people: [grower],
     staff: [office],
-    staff_only: ["/members/*", "/varieties/:code", "/stations/:code/*", "/fields/:id/stages/*"],
+    staff_only: [
+      "/members/*", "/varieties/:code", "/stations/:code/*", "/fields/:id/stages/*",
+      "/fields/:id/agronomist",
+    ],
     leavers: [(spare, spare.new_request("POST", "/logout", ""))],
   }
 }

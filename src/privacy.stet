@@ -49,6 +49,7 @@ pub fn another_field_changes_no_reply(
 
   before = outcome_of(state, people, caller, get, asked, day)
   state.fields.remove(hidden)
+  state.assignments.remove(hidden)
   state.forecasts.remove(hidden)
   _ = state.promises.remove_range(:under(hidden))
   after = outcome_of(state, people, caller, get, asked, day)

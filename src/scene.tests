@@ -25,22 +25,27 @@ pub fn log_in(name: Str) -> TestClient { enter("/login", name) }
 
 pub fn admin() -> TestClient { log_in("chief") }
 
-// The path of a member's approval.
-pub fn approval_of(office: TestClient, name: Str) -> Text {
+pub fn id_of(office: TestClient, name: Str) -> Text {
   listed = office.get("/members")
   for at in 0..listed.int_at("items.size") {
-    if listed.text_at("items.{at}.name") == name {
-      return "/members/{listed.text_at("items.{at}.id")}/approval"
-    }
+    if listed.text_at("items.{at}.name") == name { return listed.text_at("items.{at}.id") }
   }
 
   panic("nobody has joined by that name")
 }
 
+// The path of a member's approval.
+pub fn approval_of(office: TestClient, name: Str) -> Text {
+  "/members/{id_of(office, name)}/approval"
+}
+
+pub fn give_role(office: TestClient, id: Str, role: Str) -> Reply {
+  office.put("/members/{id}/role", json.object().put("role", role).finish())
+}
+
 pub fn hire(name: Str, role: Str) -> TestClient {
   joined = anonymous().post("/join", "name={name}&password={name}+password", :form)
-  body = json.object().put("role", role).finish()
-  expect admin().put("/members/{joined.text_at("id")}/role", body).status() == 204
+  expect give_role(admin(), joined.text_at("id"), role).status() == 204
   as_user(name).with_login(joined)
 }
 
@@ -83,6 +88,10 @@ pub fn field_body(name: Str, planted_on: Str) -> Text {
 // Plants maize beside the station "home", and returns the field's path.
 pub fn plant(grower: TestClient, planted_on: Str, name: Str = "north") -> Text {
   "/fields/{grower.post("/fields", field_body(name, planted_on)).text_at("id")}"
+}
+
+pub fn assign_to(office: TestClient, field: Str, member: Str) -> Reply {
+  office.put("{field}/agronomist", json.object().put("member", member).finish())
 }
 
 // A reply's status, followed by its code if it's a refusal.

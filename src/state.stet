@@ -24,6 +24,12 @@ pub FieldIndexes is store.Indexes<Text, Private<Field>> {
   }
 }
 
+pub data AssignmentIndexes { agronomist: store.Index<Text> }
+
+pub AssignmentIndexes is store.Indexes<Text, Text> {
+  fn add_keys(edit self, _field: Text, member: Text) { @agronomist.add(member) }
+}
+
 // Promises by the day that they close or by their deadlines, once under their grower and once under
 // `everyone`.
 pub data PromiseIndexes {
@@ -67,6 +73,10 @@ pub type State {
   pub readings: store.Table<(Text, Date), Temperatures> = store.Table(),  // by station and day
   pub fields: store.Table<Text, Private<Field>, store.InMemory, FieldIndexes> = store.Table(),
 
+  // The id of each assigned field's agronomist. It isn't copied into the field or its promises,
+  // since then unassigning all of a member's fields could be too much for one change.
+  pub assignments: store.Table<Text, Text, store.InMemory, AssignmentIndexes> = store.Table(),
+
   // By field, with one for each of its stages.
   pub forecasts: store.Table<Text, List<Forecast>> = store.Table(),
 
@@ -98,6 +108,10 @@ pub fn State.grower_of(self, field_id: Str) -> Text {
   @fields.read(field_id, stored => stored.owner) else panic("the caller has found this field")
 }
 
+pub fn State.fields_assigned_to(self, member: Str) -> List<Text> {
+  @assignments.all_with_key(it => it.agronomist, member).keys()
+}
+
 // There is always a station, since a field can't be entered without one, and none is ever removed.
 pub fn State.season_of(self, field: Field) -> List<weather.Day> {
   season_from(@stations, @readings, field)
@@ -124,6 +138,10 @@ fn State.has_same_office_data(self, before: State) -> Bool {
   @varieties.all_changes(before.varieties, (_, was, now) => was == now)
     and @stations.all_changes(before.stations, (_, was, now) => was == now)
     and @readings.all_changes(before.readings, (_, was, now) => was == now)
+}
+
+fn works_for_firm(people: Members, id: Str) -> Bool {
+  people.get(id) is some(member) and member.role > Role.grower.rank
 }
 
 fn opened(stored: Private<Field>) -> read Field {
@@ -159,6 +177,7 @@ pub State is saved_state.Stored {
       stations: _,
       readings: _,
       fields,
+      assignments,
       forecasts: _,
       promises,
       sweeps: _,
@@ -265,6 +284,35 @@ pub State is saved_state.Stored {
     })
 
     tx.guard_rule("a correction counts just if it's a move, and not the office's", only_moves_count)
+
+    assigned_by_office = tx.role >= Role.office.rank
+      or assignments.all_changes(
+        before.assignments,
+        (id, _, now) => now is none and not fields.has(id),
+      )
+    tx.guard_rule("only the office assigns or unassigns a field", assigned_by_office)
+
+    field_exists = assignments.all_changes(
+      before.assignments,
+      (id, _, now) => now is none or fields.has(id),
+    )
+      and fields.all_changes(
+        before.fields,
+        (id, _, now) => now is not none or not assignments.has(id),
+      )
+    tx.guard_rule("an assigned field exists", field_exists)
+
+    not_to_grower = assignments.all_new_values(
+      before.assignments,
+      id => copy id,
+      id => works_for_firm(tx.members, id),
+    )
+      and tx.members.new_roles().all(given => {
+        works_for_firm(tx.members, given.id)
+          or assignments.count_by(it => it.agronomist, given.id) == 0
+      })
+
+    tx.guard_rule("no field is assigned to a grower", not_to_grower)
 
     true_owner = fields.all_new_values(before.fields, row => row.owner, id => id == tx.user_id)
     kept_true_owner = tx.keeps_rule("a field belongs to whoever entered it", true_owner)

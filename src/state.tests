@@ -47,12 +47,14 @@ fn broken_rule(
   is_approved: Bool = true,
   is_observed: Bool = false,
   today: Date = day,
+  is_assigned: Bool = false,
 ) -> Text? {
   var before = State {}, promised = Promise("ann")
   promised.announce(Window { opens: day, closes: day }, :field_entered, day)
   before.promises.put(("f", "R1"), promised)
   promised.visits.push(Visit { date: day, recorded_by: "ana" })
   if is_approved { before.approvals.put(user_id, ()) }
+  if is_assigned { before.assignments.put("f", "ana") }
   before.varieties.put("maize", maize())
   before.fields.put("f", if is_observed { observed_field() } else { field_of("ann", "north") })
   before.promises.put(("f", "V4"), promised)
@@ -179,4 +181,33 @@ test "a grower has at most 5,000 fields" {
   })
 
   expect allowed == (count == 5_000)
+}
+
+test "only the office assigns or unassigns a field" {
+  (held, rule) = (each(Role.all), "only the office assigns or unassigns a field")
+  assigning = broken_rule("ann", held, state => state.assignments.put("f", "ana"))
+  unassigning = broken_rule("ann", held, state => state.assignments.remove("f"), is_assigned: true)
+  expect (each(assigning, unassigning) == rule) == (held is :grower | :agronomist)
+}
+
+test "an assigned field exists" {
+  rule = "an assigned field exists"
+  expect broken_rule("chief", :admin, state => state.assignments.put("g", "ana")) == rule
+  expect broken_rule("chief", :admin, remove_field, is_assigned: true) == rule
+}
+
+test "a field can't be assigned to a grower, or stay with a member who is made one" {
+  (held, was_assigned) = (each(Role.all), each(false, true))
+  var before = State {}, tx = saved_state.fake_tx("chief", day.start_of_day(), Role.admin.rank)
+  id = members.add_account(edit tx, "ana", members.no_password(), database).id
+  if was_assigned or held is not :grower {
+    members.set_role(edit tx, id, held.rank, members.allowed_by_app(), database)
+  }
+
+  before.fields.put("f", field_of("ann", "north"))
+  if was_assigned { before.assignments.put("f", id) }
+  var after = copy before
+  after.assignments.put("f", id)
+  saved_state.run_rules(before, after, edit tx)
+  expect (tx.broken_rule is none) == (held is not :grower)
 }

@@ -13,6 +13,8 @@ pub data FieldView {
   id: Text,
   grower: Text,
   grower_name: Text,
+  agronomist: Text?,
+  agronomist_name: Text?,
   name: Text,
   place: Place,
   variety: Text,
@@ -69,11 +71,13 @@ pub fn field(state: State, people: Members, viewer: Viewer, id: Str, today: Date
     }
   })
 
-  grower = state.grower_of(id)
+  (grower, agronomist) = (state.grower_of(id), state.assignments.get(id))
   FieldView {
     id,
     grower,
     grower_name: name_of(people, grower),
+    agronomist,
+    agronomist_name: agronomist.map(member => name_of(people, member)),
     name: found.name,
     place: found.place,
     variety: found.variety_code,
@@ -88,6 +92,8 @@ pub data ListedVisit {
   field_name: Text,
   grower: Text,
   grower_name: Text,
+  agronomist: Text?,
+  agronomist_name: Text?,
   place: Place,
   stage: Text,
   visit: VisitView,
@@ -109,12 +115,14 @@ pub fn listed_visit(
     state.forecasts.read(id, all => copy all[at]) else panic("a field is planned as it's entered")
   shown = state.promises.read((id, stage), promised => visit(promised, expected, today))
     else panic("the caller has found this promise")
-  grower = state.grower_of(id)
+  (grower, agronomist) = (state.grower_of(id), state.assignments.get(id))
   ListedVisit {
     field: id,
     field_name: found.name,
     grower,
     grower_name: name_of(people, grower),
+    agronomist,
+    agronomist_name: agronomist.map(member => name_of(people, member)),
     place: found.place,
     stage,
     visit: shown,
