@@ -54,6 +54,10 @@ fn list(_: Staff<Text>, wanted: Wanted) -> Listing<MemberView> {
   Listing { items, next: page.next }
 }
 
+pub fn id_meant_by(id_or_me: Str, caller: SignedIn<Text>) -> Text {
+  if id_or_me == "me" { caller.id } else { id_or_me }
+}
+
 // Only an agronomist, or a member with a higher role, has assigned fields, a calendar and a plan.
 pub fn check_agronomist(people: Members, id: Str) {
   if error.found(people.get(id)).role < Role.agronomist.rank {

@@ -1,10 +1,10 @@
-// The routes with which the office says whose field it is.
+// The routes with which the office says whose field it is, and the filter that lists take for that.
 import error
 import json { Json }
-import server/http { Request, Response, Staff }
+import server/http { Request, Response, SignedIn, Staff }
 import server/verbs { Verbs }
 import ./accounts
-import ./state { database }
+import ./state { State, database }
 
 pub fn add_routes(edit router: http.Router<Text>) {
   router.write("PUT /fields/:id/agronomist", assign)
@@ -28,4 +28,20 @@ fn unassign(caller: Staff<Text>, request: Request, id: Str) -> Response {
     state.assignments.remove(id)
     http.empty(204)
   })
+}
+
+pub type Filter = all_fields | unassigned | assigned_to(Text)
+
+// Reads a list's `?agronomist=`.
+pub fn filter_for(asked: Text?, caller: SignedIn<Text>) -> Filter {
+  word = asked else return :all_fields
+  if word == "none" { :unassigned } else { :assigned_to(accounts.id_meant_by(word, caller)) }
+}
+
+pub fn Filter.keeps(self, state: State, field: Str) -> Bool {
+  match self {
+    :all_fields => true
+    :unassigned => not state.assignments.has(field)
+    :assigned_to(member) => state.assignments.get(field) == member
+  }
 }

@@ -1,7 +1,8 @@
 import tasks
 import server/scenarios { TestClient, kill, start }
 import ./scene {
-  assign_to, give_role, hire, id_of, outcome, plant, sign_up, stocked_office, visit, with_server,
+  agenda, office_with_one_visit, paged_agenda, assign_to, give_role, hire, id_of, outcome, plant,
+  sign_up, stocked_office, visit, with_server,
 }
 
 with scenarios
@@ -105,6 +106,56 @@ test "a member who is made a grower while fields are being assigned to them is l
 
     if replies[1].end is :status(204) {
       expect fields.all(field => holder_of(office, field) == "nobody")
+    }
+  })
+}
+
+// The names in a list of fields, fetched one at a time.
+fn field_names(client: TestClient, agronomist: Str) -> Text {
+  var names = "", from = ""
+  loop {
+    reply = client.get("/fields?agronomist={agronomist}&limit=1&from={from}")
+    if reply.int_at("items.size") > 0 { names.add(reply.text_at("items.0.name")) }
+    if not reply.body.contains(`"next":`) { return names }
+    from = reply.text_at("next")
+  }
+}
+
+test "lists can be narrowed to an agronomist's fields, or to those that have none" {
+  with_server(() => {
+    (office, ann, bob) = (office_with_one_visit(), sign_up("ann"), sign_up("bob"))
+    (ana, bruno) = (hire("ana", "agronomist"), hire("bruno", "agronomist"))
+    ana_id = id_of(office, "ana")
+    _ = assign_to(office, plant(ann, "2027-02-10", "A"), ana_id)
+    _ = plant(ann, "2027-02-10", "B")
+    _ = assign_to(office, plant(bob, "2027-02-10", "C"), ana_id)
+    kill()
+    start([])
+
+    cases: List<(TestClient, Text, Text)> = [
+      (ana, "me", "AC"),
+      (ana, "none", "B"),
+      (ana, "", "ABC"),
+      (ana, "nobody", ""),
+      (bruno, "me", ""),
+      (bruno, ana_id, "AC"),
+      (ann, ana_id, "A"),
+      (ann, "me", ""),
+      (ann, "none", "B"),
+      (bob, "none", ""),
+    ]
+
+    for (client, asked, names) in cases {
+      lines = names.char_list().map(name => "{name} V4 2027-03-02 2027-03-06 upcoming")
+      expect agenda(client, "agronomist={asked}") == lines
+      expect paged_agenda(client, "pending", 1, asked) == lines
+      expect field_names(client, asked).char_list() == names.char_list().reversed()
+    }
+
+    own = ana.get("/visits?agronomist=me")
+    for at, grower in ["ann", "bob"] {
+      expect own.text_at("items.{at}.grower_name") == grower
+      expect own.text_at("items.{at}.agronomist_name") == "ana"
     }
   })
 }

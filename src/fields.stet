@@ -5,10 +5,11 @@ import server/http { Created, Later, Reply, Request, Response, SignedIn }
 import server/private_rows { Private }
 import server/verbs { Verbs }
 import ./access
+import ./assignments
 import ./calendar { GivenDate }
 import ./code { Code }
 import ./field { Field, FieldName }
-import ./paging { Listing, Wanted }
+import ./paging { Listing, PageSize }
 import ./place { Place }
 import ./planning
 import ./state { database, read_with_members }
@@ -22,18 +23,24 @@ pub fn add_routes(edit router: http.Router<Text>) {
   router.write("DELETE /fields/:id", remove)
 }
 
+data Wanted is http.Query { agronomist: Text? = none, from: Text = "", limit: PageSize = 50 }
+
 fn list(caller: SignedIn<Text>, request: Request, wanted: Wanted) -> Listing<FieldView> {
   today = calendar.date_at(Clock.now())
   read_with_members(request, (state, people) => {
-    viewer = access.viewer_for(caller)
-    Wanted { from, limit } = wanted
+    Wanted { agronomist, from, limit } = wanted
+    (viewer, filter) = (access.viewer_for(caller), assignments.filter_for(agronomist, caller))
     page = if viewer.only_grower() is some(grower) {
       own = state.fields.all_with_key(it => it.grower, grower)
-      own.reversed().page(from, limit, (id, _) => views.field(state, people, viewer, id, today))
+      own.reversed().page(from, limit, (id, _) => {
+        if not filter.keeps(state, id) { return none }
+        some(views.field(state, people, viewer, id, today))
+      })
     } else {
-      state.fields.all()
-        .reversed()
-        .page(from, limit, (id, _) => views.field(state, people, viewer, id, today))
+      state.fields.all().reversed().page(from, limit, (id, _) => {
+        if not filter.keeps(state, id) { return none }
+        some(views.field(state, people, viewer, id, today))
+      })
     }
 
     paging.listing(page)

@@ -46,18 +46,26 @@ test "Bo can't tell that Ann has a field" with scenarios {
   two_worlds.run(with_server, worlds => {
     (office, ann, bo) = (stocked_office(), sign_up("ann"), sign_up("bo"))
     _ = plant(bo, "2026-12-30", "south")
+    chief = id_of(office, "chief")
     secret = worlds.secretly(owner: ann, outsiders: [bo, anonymous()], () => {
       // She gets a visit in each list.
       _ = plant(ann, "2026-12-31", "east")
       field = plant(ann, "2027-02-08")
       _ = visit(office, field, "V4", "2027-03-01")
+      _ = assign_to(office, field, chief)
       ann.get(field)
     })
 
     _ = bo.delete("/fields/{secret.text_at("id")}/stages/V4/visits/2027-03-01")
     _ = plant(bo, "2027-02-09", "west")
     worlds.also_get([
-      "/fields?limit=1", "/visits?limit=1", "/visits?show=missed&limit=1", "/visits?show=on_time",
+      "/fields?limit=1",
+      "/visits?limit=1",
+      "/visits?show=missed&limit=1",
+      "/visits?show=on_time",
+      "/fields?agronomist={chief}",
+      "/visits?agronomist={chief}",
+      "/visits?agronomist=none",
     ])
   }, except: by_hand)
 }

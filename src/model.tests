@@ -3,7 +3,8 @@
 import time { Date }
 import server/scenarios { TestClient, wait }
 import ./scene {
-  log_in, observe, paged_agenda, plant, set_weather, sign_up, stocked_office, visit, with_server,
+  assign_to, id_of, log_in, observe, paged_agenda, plant, set_weather, sign_up, stocked_office,
+  visit, with_server,
 }
 
 with scenarios
@@ -12,7 +13,13 @@ fn date(day: Int) -> Text {
   "{Date { year: 2027, month: 3, day: 1 }.plus_days(day) else panic("that's a date")}"
 }
 
-data Crop { path: Text, grower: Size, planted: Int, emerged: Int? = none }
+data Crop {
+  path: Text,
+  grower: Size,
+  planted: Int,
+  emerged: Int? = none,
+  is_assigned: Bool = false,
+}
 
 // `counting` is the days on which a visit is on time.
 data Owed {
@@ -62,9 +69,10 @@ fn Owed.rank(self, today: Int) -> Int {
   @counting.max() else panic("it has a day left")
 }
 
-fn Model.list(self, show: Str, grower: Size?) -> List<Text> {
+fn Model.list(self, show: Str, grower: Size?, is_assigned: Bool? = none) -> List<Text> {
   var lines = List<Text>()
   for owed in @owed.sorted_by(it => (it.rank(@today), it.crop, it.stage[..])) {
+    if is_assigned is some(wanted) and wanted != @crops[owed.crop].is_assigned { continue }
     (status, list) = owed.standing(@today)
     if list == show and (grower is none or grower == @crops[owed.crop].grower) {
       lines.push("f{owed.crop} {owed.stage} {date(owed.window.0)} {date(owed.window.1)} {status}")
@@ -83,6 +91,7 @@ type Action =
   | unsee(Which)
   | replant(Which, Few)
   | go(Which, Few)
+  | assign_or_unassign(Which)
   | pass(Few)
 
 fn Model.act(edit self, office: TestClient, action: Action) {
@@ -112,6 +121,17 @@ fn Model.act(edit self, office: TestClient, action: Action) {
       expect visit(office, @crops[at].path, "V4", date(day)).status() == expected
       owed.visits.push(day)
     }
+    :assign_or_unassign(at) => {
+      edit crop = @crops[at]
+      crop.is_assigned = not crop.is_assigned
+      reply = if crop.is_assigned {
+        assign_to(office, crop.path, id_of(office, "chief"))
+      } else {
+        office.delete("{crop.path}/agronomist")
+      }
+
+      expect reply.status() == 204
+    }
     :pass(days) => {
       @today += days
       wait(24h * days)
@@ -132,6 +152,7 @@ fn compare_after_each(actions: [Action]) {
     }
 
     model.announce(withdraws: false)
+    model.act(office, :assign_or_unassign(0))
     for action in actions {
       model.act(office, action)
 
@@ -140,6 +161,8 @@ fn compare_after_each(actions: [Action]) {
       for show in ["pending", "missed", "on_time"] {
         expect paged_agenda(office, show, 2) == model.list(show, none)
         expect paged_agenda(growers[0], show, 3) == model.list(show, 0)
+        expect paged_agenda(office, show, 2, "me") == model.list(show, none, is_assigned: true)
+        expect paged_agenda(growers[0], show, 1, "none") == model.list(show, 0, is_assigned: false)
       }
     }
   })

@@ -5,6 +5,7 @@ import time { Date }
 import server/members { Members }
 import server/store { Page }
 import ./access { Viewer }
+import ./assignments { Filter }
 import ./paging { PageSize }
 import ./state { State, everyone }
 import ./views { ListedVisit }
@@ -26,6 +27,7 @@ pub fn page(
   state: State,
   people: Members,
   viewer: Viewer,
+  filter: Filter,
   today: Date,
   from: Str,
   limit: PageSize,
@@ -36,6 +38,7 @@ pub fn page(
   var items = List<ListedVisit>(), next = ""
   for row in state.promises.all_by(it => it.deadlines).under(whose).from((whose, start)) {
     (field, stage) = row.key()
+    if not filter.keeps(state, field) { continue }
     rank = Rank { deadline: row.walk_key().1, field, stage }
     if last_sent is some(sent) and rank <= sent { continue }
     if row.read(promised => promised.deadline(today)) != rank.deadline { continue }

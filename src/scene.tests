@@ -68,6 +68,15 @@ pub fn stocked_office() -> TestClient {
   office
 }
 
+// The same, but V4 is the only stage that has a visit.
+pub fn office_with_one_visit() -> TestClient {
+  office = admin()
+  short = maize.replace(`,{"code":"R1","warmth":600,"visit_span":60}`, "")
+  expect office.put("/varieties/maize", short).status() == 200
+  expect office.put("/stations/home", station_at("-12")).status() == 200
+  office
+}
+
 pub fn reading(date: Str, low: Str, high: Str) -> Text {
   `{"date":"` + date + `","low":` + low + `,"high":` + high + `}`
 }
@@ -106,10 +115,11 @@ pub fn agenda(client: TestClient, query: Str = "") -> List<Text> {
 }
 
 // The same, following `next` through every page.
-pub fn paged_agenda(client: TestClient, show: Str, limit: Int) -> List<Text> {
+pub fn paged_agenda(client: TestClient, show: Str, limit: Int, agronomist: Str = "") -> List<Text> {
+  filter = if agronomist.is_empty() { "" } else { "&agronomist={agronomist}" }
   var lines = List<Text>(), from = ""
   loop {
-    reply = client.get("/visits?show={show}&limit={limit}&from={from}")
+    reply = client.get("/visits?show={show}&limit={limit}&from={from}{filter}")
     lines.append(lines_in(reply))
     if not reply.body.contains(`"next":`) { return lines }
     expect reply.int_at("items.size") == limit and reply.text_at("next") != from

@@ -8,6 +8,7 @@ import server/members { Members }
 import server/store { Page }
 import server/verbs { Verbs }
 import ./access { Agronomist, Viewer }
+import ./assignments { Filter }
 import ./calendar
 import ./paging { PageSize }
 import ./pending
@@ -24,7 +25,12 @@ pub fn add_routes(edit router: http.Router<Text>) {
 // Every promised visit is in exactly one of these lists.
 type Kind = pending | missed | on_time
 
-data Wanted is http.Query { show: Kind = :pending, from: Text = "", limit: PageSize = 50 }
+data Wanted is http.Query {
+  show: Kind = :pending,
+  agronomist: Text? = none,
+  from: Text = "",
+  limit: PageSize = 50,
+}
 
 data Agenda is Json { is_updating: Bool, items: List<ListedVisit>, next: Text? }
 
@@ -33,10 +39,11 @@ fn list(caller: SignedIn<Text>, request: Request, wanted: Wanted) -> Agenda {
   today = calendar.date_at(Clock.now())
   read_with_members(request, (state, people) => {
     viewer = access.viewer_for(caller)
+    filter = assignments.filter_for(wanted.agronomist, caller)
     page = if wanted.show is :pending {
-      pending.page(state, people, viewer, today, wanted.from, wanted.limit)
+      pending.page(state, people, viewer, filter, today, wanted.from, wanted.limit)
     } else {
-      history(state, people, viewer, today, wanted)
+      history(state, people, viewer, filter, today, wanted)
     }
 
     Agenda { is_updating: state.is_updating(), items: page.items, next: page.next }
@@ -47,6 +54,7 @@ fn history(
   state: State,
   people: Members,
   viewer: Viewer,
+  filter: Filter,
   today: Date,
   wanted: Wanted,
 ) -> Page<ListedVisit> {
@@ -58,6 +66,7 @@ fn history(
   }
 
   rows.reversed().page(wanted.from, wanted.limit, ((id, stage), promised) => {
+    if not filter.keeps(state, id) { return none }
     if (promised.status(today) is :missed) != (wanted.show is :missed) { return none }
     some(views.listed_visit(state, people, viewer, id, stage, today))
   })
