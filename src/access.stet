@@ -41,6 +41,8 @@ pub fn Viewer.only_grower(self) -> Text? {
 
 pub fn Viewer.is_office(self) -> Bool { @rank >= Role.office.rank }
 
+pub fn Viewer.may_set_calendar_of(self, member: Str) -> Bool { @id == member or @is_office() }
+
 // Returns none if the viewer may not see this field.
 pub fn read_field(viewer: Viewer, stored: Private<Field>) -> Field? {
   claim (result is not none) == (stored.owner == viewer.id or viewer.rank > Role.grower.rank)

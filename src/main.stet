@@ -13,6 +13,7 @@ import server/saved_state
 import ./access
 import ./accounts
 import ./assignments
+import ./calendars
 import ./fields
 import ./ledger
 import ./observations
@@ -42,6 +43,7 @@ fn add_routes(edit router: http.Router<Text>) {
   ledger.add_routes(edit router)
   observations.add_routes(edit router)
   visits.add_routes(edit router)
+  calendars.add_routes(edit router)
   router.background(() => sweep.run())
   router.health("/healthz", () => true)
 }

@@ -5,8 +5,8 @@ import server/request_search
 import server/scenarios { anonymous }
 import server/two_worlds
 import ./scene {
-  assign_to, id_of, log_in, observe, plant, reading, sign_up, stocked_office, upload, visit,
-  with_server,
+  set_calendar, assign_to, id_of, log_in, observe, plant, reading, sign_up, stocked_office, upload,
+  visit, with_server,
 }
 
 fn set_up_customer(name: Str) -> Customer {
@@ -14,6 +14,7 @@ fn set_up_customer(name: Str) -> Customer {
   _ = upload(office, "home", [reading("2027-02-20", "20", "30")])
   field = plant(grower, "2027-02-08", "{name} north")
   _ = assign_to(office, field, id_of(office, "chief"))
+  _ = set_calendar(office, "me", [1, 1, 1, 1, 1, 0, 0], ["2027-03-02", "2027-03-03"])
   _ = observe(office, field, "VE", "2027-02-12")
   _ = visit(office, field, "V4", "2027-03-01")
   Customer {

@@ -103,6 +103,11 @@ pub fn assign_to(office: TestClient, field: Str, member: Str) -> Reply {
   office.put("{field}/agronomist", json.object().put("member", member).finish())
 }
 
+pub fn set_calendar(client: TestClient, member: Str, week: [Int], days_off: [Text] = []) -> Reply {
+  body = json.object().put("visits_per_day", week).put("days_off", days_off)
+  client.put("/members/{member}/calendar", body.finish())
+}
+
 // A reply's status, followed by its code if it's a refusal.
 pub fn outcome(reply: Reply) -> Text {
   if reply.status() < 400 { return "{reply.status()}" }

@@ -14,6 +14,7 @@ import ./role { Role }
 import ./variety { Variety }
 import ./warmth { Temperatures }
 import ./weather { Station }
+import ./workdays { Calendar }
 
 pub data FieldIndexes { grower: store.Index<Text>, variety: store.Index<Text> }
 
@@ -68,6 +69,9 @@ pub type State {
   // The ids of the members whom the office has approved.
   pub approvals: store.Table<Text, ()> = store.Table(),
 
+  // By member, for those whose calendar has been set.
+  pub calendars: store.Table<Text, Calendar> = store.Table(),
+
   pub varieties: store.Table<Text, Variety> = store.Table(),
   pub stations: store.Table<Text, Station> = store.Table(),
   pub readings: store.Table<(Text, Date), Temperatures> = store.Table(),  // by station and day
@@ -110,6 +114,10 @@ pub fn State.grower_of(self, field_id: Str) -> Text {
 
 pub fn State.fields_assigned_to(self, member: Str) -> List<Text> {
   @assignments.all_with_key(it => it.agronomist, member).keys()
+}
+
+pub fn State.calendar_of(self, member: Str) -> Calendar {
+  @calendars.get(member) else workdays.usual
 }
 
 // There is always a station, since a field can't be entered without one, and none is ever removed.
@@ -173,6 +181,7 @@ pub State is saved_state.Stored {
     // A new table won't compile until it's listed here.
     State {
       approvals,
+      calendars,
       varieties,
       stations: _,
       readings: _,
@@ -189,6 +198,11 @@ pub State is saved_state.Stored {
     approved_by_office = tx.role >= Role.office.rank
       or approvals.all_changes(before.approvals, (_, was, now) => was == now)
     tx.guard_rule("only the office gives or takes approval", approved_by_office)
+
+    own_calendar = tx.role >= Role.office.rank
+      or calendars.all_changes(before.calendars, (member, _, _) => member == tx.user_id)
+    kept_own_calendar = tx.keeps_rule("only its member or the office sets a calendar", own_calendar)
+    proved require kept_own_calendar
 
     by_approved = fields.all_changes(before.fields, (_, old_row, new_row) => {
       before.approvals.has(tx.user_id)

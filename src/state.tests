@@ -84,6 +84,12 @@ test "only the office gives or takes approval" {
   expect is_allowed("ann", held, state => state.approvals.remove("ann")) == expected
 }
 
+test "only its member or the office sets a calendar" {
+  (held, member) = (each(Role.all), each("ana", "bruno"))
+  expect is_allowed("ana", held, state => state.calendars.put(member, workdays.usual))
+    == (member == "ana" or held is :office | :admin)
+}
+
 fn remove_field(edit state: State) {
   state.fields.remove("f")
   _ = state.promises.remove_range(:under("f"))
