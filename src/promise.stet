@@ -3,6 +3,7 @@
 import json { Json }
 import time { Date }
 import server/store
+import ./calendar
 
 // Both days are in the window.
 pub data Window { opens: Date, closes: Date } where opens <= closes
@@ -266,5 +267,42 @@ pub fn Promise.deadline(self, today: Date) -> Date? {
     :upcoming | :due | :out_of_reach => @closes()
     :overdue => @last_day()
     :on_time | :missed => none
+  }
+}
+
+// The days on which a plan may put this visit, or none if there are none.
+pub fn Promise.usable_days(self, today: Date) -> Window? {
+  // Whoever goes on one of them is on time.
+  claim every day: Date {
+    if result is some(usable) and usable.opens <= day <= usable.closes {
+      today <= day and @counts(day)
+    }
+  }
+
+  claim match @status(today) {
+    :upcoming => result == @window
+    :due => result?.opens == today and result?.closes == @window?.closes
+    :overdue => match result {
+      some(run) => run.opens == today and not @counts(calendar.days_after(run.closes, 1))
+      none => not @counts(today)
+    }
+    :on_time | :missed | :out_of_reach => result is none
+  }
+
+  match @status(today) {
+    :upcoming => @window
+    :due => Window { opens: today, closes: @closes() }
+    :overdue => @unbroken_run_from(today)
+    :on_time | :missed | :out_of_reach => none
+  }
+}
+
+fn Promise.unbroken_run_from(self, first: Date) -> Window? {
+  if not @covers(first) { return none }
+  var last = first
+  loop {
+    next = calendar.days_after(last, 1)
+    if not @covers(next) { return Window { opens: first, closes: last } }
+    last = next
   }
 }

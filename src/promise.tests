@@ -1,5 +1,3 @@
-import ./calendar
-
 fn day(number: Int) -> Date {
   calendar.days_after(Date { year: 2027, month: 2, day: 28 }, number)
 }
@@ -49,4 +47,27 @@ test "a forecast that swings back isn't listed twice" {
   promise = promised().moved(none, :weather, 2)
   expect promise.status(day(30)) == :out_of_reach
   expect promise.moved(days(10, 14), :weather, 3) == promised()
+}
+
+test "an upcoming or due visit can use what's left of its window, and no older one" {
+  promise = promised().moved(days(13, 17), :weather, 2)
+  expect promise.usable_days(day(10)) == days(13, 17)
+  expect promise.usable_days(day(15)) == days(15, 17)
+  expect promised().moved(days(8, 11), :weather, 2).usable_days(day(11)) == days(11, 11)
+}
+
+test "an overdue visit can use the unbroken run of days that count, beginning today" {
+  promise = promised()
+    .moved(days(20, 22), :weather, 1)
+    .moved(days(15, 18), :weather, 1)
+    .moved(days(3, 6), :weather, 1)
+  expect [9, 11, 18, 19, 20].map(on => promise.usable_days(day(on)))
+    == [none, days(11, 18), days(18, 18), none, days(20, 22)]
+  expect promise.moved(days(2, 5), :observation, 11).usable_days(day(11)) == days(11, 11)
+}
+
+test "a visit that was made, is missed or is out of reach can use no day" {
+  expect promised().visited(10).usable_days(day(11)) is none
+  expect promised().usable_days(day(15)) is none
+  expect promised().moved(none, :weather, 2).usable_days(day(11)) is none
 }
