@@ -18,6 +18,7 @@ import ./fields
 import ./ledger
 import ./observations
 import ./planning
+import ./plans
 import ./privacy
 import ./promise
 import ./role { Role }
@@ -44,6 +45,7 @@ fn add_routes(edit router: http.Router<Text>) {
   observations.add_routes(edit router)
   visits.add_routes(edit router)
   calendars.add_routes(edit router)
+  plans.add_routes(edit router)
   router.background(() => sweep.run())
   router.health("/healthz", () => true)
 }

@@ -7,6 +7,7 @@ import server/store { Page }
 import ./access { Viewer }
 import ./assignments { Filter }
 import ./paging { PageSize }
+import ./promise { Window }
 import ./state { State, everyone }
 import ./views { ListedVisit }
 
@@ -48,4 +49,22 @@ pub fn page(
   }
 
   Page { items, next: none }
+}
+
+pub data Owed { deadline: Date, field: Text, stage: Text, usable: Window? }
+
+// The upcoming, due and overdue visits of a member's fields, in the list's order.
+pub fn to_plan(state: State, member: Str, today: Date) -> List<Owed> {
+  var owed = List<Owed>()
+  for field in state.fields_assigned_to(member) {
+    for ((_, stage), promised) in state.promises.all().under(field).to_list() {
+      if promised.status(today) is :out_of_reach { continue }
+      deadline = promised.deadline(today) else continue
+      owed.push(Owed { deadline, field, stage, usable: promised.usable_days(today) })
+    }
+  }
+
+  // They were found by field and then by stage, which is how ties go.
+  owed.sort_by(visit => visit.deadline)
+  owed
 }

@@ -96,7 +96,7 @@ test "daily warmth that's from before a variety's correction says that it's upda
 }
 
 test "every reply that shows warmth, a stage or a window says whether it's updating" {
-  route = each(0..8)
+  route = each(0..9)
   with_server(() => {
     office = stocked_office()
     _ = before_the_sweep(office, path => {
@@ -108,6 +108,7 @@ test "every reply that shows warmth, a stage or a window says whether it's updat
         4 => office.patch(path, `{"name":"east"}`)
         5 => observe(office, path, "VE", "2027-02-13")
         6 => visit(office, path, "V4", "2027-03-01")
+        7 => office.get("/members/me/plan")
         else => office.get("{path}/warmth")
       }
 

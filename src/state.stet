@@ -32,17 +32,19 @@ pub AssignmentIndexes is store.Indexes<Text, Text> {
 }
 
 // Promises by the day that they close or by their deadlines, once under their grower and once under
-// `everyone`.
+// `everyone`. `recorded` has them by each visit's recorder and date.
 pub data PromiseIndexes {
   kept: store.Index<(Text, Date)>,
   not_kept: store.Index<(Text, Date)>,
   deadlines: store.Index<(Text, Date)>,
+  recorded: store.Index<(Text, Date)>,
 }
 
 pub const everyone: Str = ""
 
 pub PromiseIndexes is store.Indexes<(Text, Text), Promise> {
   fn add_keys(edit self, _key: (Text, Text), promised: Promise) {
+    for visit in promised.visits { @recorded.add((visit.recorded_by, visit.date)) }
     is_kept = promised.is_kept()
     for whose in [everyone, promised.grower[..]] {
       if is_kept {

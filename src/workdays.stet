@@ -18,3 +18,12 @@ pub fn Calendar.tidied(self) -> Calendar {
   days_off.dedup()
   Calendar { ..self, days_off }
 }
+
+// How many more visits a day has room for, after the ones that were already `made` on it.
+pub fn Calendar.room_on(self, date: Date, made: Size) -> Size {
+  claim result == 0
+    or (not @days_off.has(date) and result + made == @visits_per_day[date.weekday() - 1])
+  claim result > 0 or @days_off.has(date) or made >= @visits_per_day[date.weekday() - 1]
+
+  if @days_off.has(date) { 0 } else { max(@visits_per_day[date.weekday() - 1] - made, 0) }
+}
