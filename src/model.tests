@@ -1,10 +1,10 @@
-// Compares the server's lists of visits with a plain model, which calls none of its code. Days are
-// numbered from March 1, which is day 0.
+// Compares the server's lists of visits and its plans with a plain model, which calls none of its
+// code. Days are numbered from March 1, which is day 0.
 import time { Date }
-import server/scenarios { TestClient, wait }
+import server/scenarios { Reply, TestClient, wait }
 import ./scene {
-  assign_to, id_of, log_in, observe, paged_agenda, plant, set_weather, sign_up, stocked_office,
-  visit, with_server,
+  set_calendar, assign_to, id_of, log_in, observe, paged_agenda, plant, set_weather, sign_up,
+  stocked_office, visit, with_server,
 }
 
 with scenarios
@@ -82,6 +82,59 @@ fn Model.list(self, show: Str, grower: Size?, is_assigned: Bool? = none) -> List
   if show == "pending" { lines } else { lines.reversed() }
 }
 
+fn Owed.usable(self, today: Int) -> List<Int> {
+  is_overdue = @standing(today).0 == "overdue"
+  var days = List<Int>(), day = max(today, @window.0)
+  while day <= @window.1 or (is_overdue and @counting.has(day)) {
+    days.push(day)
+    day += 1
+  }
+
+  days
+}
+
+// Room is scarce, so that three fields can compete for it.
+const week: List<Int> = [1, 0, 0, 2, 0, 1, 0]
+const plan_days = 8
+
+fn Model.plan(self) -> List<Text> {
+  today = @today
+  var lines = List<Text>()
+  var waiting = @owed
+    .filter(it => @crops[it.crop].is_assigned and it.standing(today).1 == "pending")
+    .sorted_by(it => (it.rank(today), it.crop, it.stage[..]))
+  for day in today..today + plan_days {
+    room = max(week[day % 7] - @owed.count(it => it.visits.has(day)), 0)
+    lines.push("{date(day)} has room for {room}")
+    able = waiting.filter(it => it.usable(today).has(day))
+    by_urgency = able.sorted_by(it => it.usable(today).max() else panic("it can use this day"))
+    for taken in by_urgency.first_items(room) {
+      lines.push("f{taken.crop} {taken.stage}")
+      waiting.retain(it => it != taken)
+    }
+  }
+
+  unplaced = waiting.filter(it => it.usable(today).all(day => day < today + plan_days))
+  lines + ["unplaced"] + unplaced.map(it => "f{it.crop} {it.stage}")
+}
+
+fn plan_of(member: TestClient) -> List<Text> {
+  reply = member.get("/members/me/plan?days={plan_days}")
+  var lines = List<Text>()
+  for at in 0..reply.int_at("days.size") {
+    lines.push("{reply.text_at("days.{at}.date")} has room for {reply.int_at("days.{at}.room")}")
+    lines.append(visits_at(reply, "days.{at}.visits"))
+  }
+
+  lines + ["unplaced"] + visits_at(reply, "unplaced")
+}
+
+fn visits_at(reply: Reply, path: Str) -> List<Text> {
+  List.filled_by(reply.int_at("{path}.size"), at => {
+    "{reply.text_at("{path}.{at}.field_name")} {reply.text_at("{path}.{at}.stage")}"
+  })
+}
+
 type Which = Int where 0 <= it <= 2
 type Few = Int where 0 <= it <= 10
 
@@ -152,12 +205,14 @@ fn compare_after_each(actions: [Action]) {
     }
 
     model.announce(withdraws: false)
-    model.act(office, :assign_or_unassign(0))
+    expect set_calendar(office, "me", week).status() == 200
+    for at in [0, 2] { model.act(office, :assign_or_unassign(at)) }
     for action in actions {
       model.act(office, action)
 
       // A session only lasts 30 days.
       if action is :pass(_) { (office, growers[0]) = (log_in("chief"), log_in("ann")) }
+      expect plan_of(office) == model.plan()
       for show in ["pending", "missed", "on_time"] {
         expect paged_agenda(office, show, 2) == model.list(show, none)
         expect paged_agenda(growers[0], show, 3) == model.list(show, 0)

@@ -194,3 +194,20 @@ test "agronomists read each other's plans of 1 to 30 days, and growers have none
     expect plan_of(ana) == ""
   })
 }
+
+test "an overdue visit is placed by the end of its run, but tied and unplaced by its rank" {
+  with_server(() => {
+    Firm { office, ann, ana, .. } = firm_with([6])
+
+    // A counts until March 2, and again from March 8 to 12, so it's last in the pending list.
+    for degrees in ["10", "30"] { set_weather(office, degrees) }
+    for (name, planted_on) in [("B", "2027-02-17"), ("C", "2027-02-18"), ("D", "2027-02-16")] {
+      _ = assign_to(office, plant(ann, planted_on, name), id_of(office, "ana"))
+    }
+
+    expect names_at(ana.get("/visits"), "items") == "DBCA"
+    expect plan_of(ana) == "DABC on 01"
+    _ = set_calendar(ana, "me", [0; 7])
+    expect plan_of(ana) == "DBCA unplaced"
+  })
+}
