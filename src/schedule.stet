@@ -8,26 +8,87 @@ pub data Day { date: Date, room: Size }
 // `planned` has each day's visits. A visit that can wait until after the last day is in neither.
 pub data Schedule { planned: List<List<Size>>, unplaced: List<Size> }
 
+spec fn can_use(usable: Window?, day: Day) -> Bool {
+  usable is some(window) and window.opens <= day.date <= window.closes
+}
+
+// `chosen` gives each visit a day that it can use, or none, and overfills no day.
+spec fn is_allowed(usable: [Window?], days: [Day], chosen: [Size?]) -> Bool {
+  chosen.size == usable.size
+    and (every visit, choice in chosen {
+      if choice is some(day) { day < days.size and can_use(usable[visit], days[day]) }
+    })
+    and every day in 0..days.size { load(chosen, day) <= days[day].room }
+}
+
+spec fn load(chosen: [Size?], day: Int) -> Int {
+  chosen.count(choice => choice is some(on) and on == day)
+}
+
 pub fn fill(usable: [Window?], days: [Day]) -> Schedule {
   require not days.is_empty()
+  claim result.planned.size == days.size
+  claim every day, taken in result.planned { taken.size <= days[day].room }
+  claim every day, taken in result.planned {
+    every visit in taken { visit < usable.size and can_use(usable[visit], days[day]) }
+  }
+
+  // No visit appears twice.
+  claim every taken in result.planned { taken.all_distinct(visit => visit) }
+  claim result.unplaced.all_distinct(visit => visit)
+  claim every day, taken in result.planned {
+    every visit in taken {
+      not result.unplaced.has(visit)
+        and every earlier in 0..day { not result.planned[earlier].has(visit) }
+    }
+  }
+
+  // A visit is unplaced just if it got no day, and can use none after the last.
+  claim every visit in 0..usable.size {
+    result.unplaced.has(visit)
+      == (not (usable[visit] is some(window) and window.closes > days[days.size - 1].date)
+        and every taken in result.planned { not taken.has(visit) })
+  }
 
   ends = days[days.size - 1].date
   visits: List<Size> = List.filled_by(usable.size, visit => visit)
+  prove visits == range_list(0, usable.size)
   by_urgency = visits.sorted_by(visit => usable[visit]?.closes else ends)
   chosen = choose_days(usable, days, by_urgency)
   Schedule {
-    planned: List.filled_by(days.size, day => by_urgency.filter(visit => chosen[visit] == day)),
+    planned: List.filled_by(days.size, day => visits_on(day, chosen, by_urgency)),
     unplaced: visits.filter(
       visit => chosen[visit] is none and (usable[visit]?.closes else ends) <= ends
     ),
   }
 }
 
+fn visits_on(day: Size, chosen: [Size?], order: [Size]) -> List<Size> {
+  proved require is_permutation(order, range_list(0, chosen.size))
+  claim result.size == load(chosen, day)
+  claim result.all_distinct(visit => visit)
+  claim every visit in result { visit < chosen.size and chosen[visit] == day }
+  claim every visit, choice in chosen { choice != day or result.has(visit) }
+
+  spec visits = range_list(0, chosen.size)
+  prove visits.map(visit => chosen[visit]) == chosen
+  prove visits.count(visit => chosen[visit] == day) == load(chosen, day)
+  prove order.count(visit => chosen[visit] == day) == load(chosen, day)
+  order.filter(visit => chosen[visit] == day)
+}
+
 // Each visit in turn takes its first day with room left. That comes to the same as each day in turn
 // taking the most urgent visits that are left.
 fn choose_days(usable: [Window?], days: [Day], by_urgency: [Size]) -> List<Size?> {
+  proved require is_permutation(by_urgency, range_list(0, usable.size))
+  claim is_allowed(usable, days, result)
+
   var chosen: List<Size?> = List.filled(usable.size, none), left = days.map(day => day.room)
-  for visit in by_urgency {
+  for done, visit in by_urgency {
+    invariant is_allowed(usable, days, chosen) and left.size == days.size
+    invariant every at in done..by_urgency.size { chosen[by_urgency[at]] is none }
+    invariant every at in 0..days.size { load(chosen, at) + left[at] == days[at].room }
+
     day = first_free_day(usable[visit], days, left) else continue
     chosen[visit] = day
     left[day] -= 1
@@ -37,6 +98,13 @@ fn choose_days(usable: [Window?], days: [Day], by_urgency: [Size]) -> List<Size?
 }
 
 fn first_free_day(usable: Window?, days: [Day], left: [Size]) -> Size? {
+  require left.size == days.size
+  claim if result is some(day) {
+    day < days.size and left[day] > 0 and can_use(usable, days[day])
+  }
+
+  claim every day in 0..(result else days.size) { left[day] == 0 or not can_use(usable, days[day]) }
+
   window = try usable
   for at, day in days {
     if left[at] > 0 and window.opens <= day.date <= window.closes { return at }
