@@ -45,6 +45,9 @@ fn show(by: Agronomist, request: Request, id: Str, period: Period) -> Plan {
 }
 
 fn days_of(state: State, member: Str, today: Date, count: DayCount) -> List<schedule.Day> {
+  claim result.size == count and schedule.are_in_order(result)
+  claim every at, day in result { day.date.day_number() == today.day_number() + at }
+
   own = state.calendar_of(member)
   made_today = state.promises.count_by(it => it.recorded, (member, today))
   List.filled_by(count, at => {
