@@ -36,21 +36,11 @@ proof fn places_the_most(
   decreases (days.size - day, extras(chosen, other, day))
   claim placed(other) <= placed(chosen)
 
-  if day == days.size {
-    prove other == chosen
-    return
-  }
+  if day == days.size { return }
 
   visits = range_list(0, chosen.size)
   missing = visits.find_where(visit => is_extra(chosen, other, day, visit))
   surplus = visits.find_where(visit => is_extra(other, chosen, day, visit))
-  prove every visit in 0..chosen.size {
-    visits[visit] == visit and (missing is not none or not is_extra(chosen, other, day, visit))
-  }
-
-  prove every visit in 0..chosen.size {
-    visits[visit] == visit and (surplus is not none or not is_extra(other, chosen, day, visit))
-  }
 
   match (missing, surplus) {
     (none, none) => places_the_most(usable, days, chosen, other, day + 1)
@@ -84,8 +74,6 @@ proof fn has_less_load(fewer: [Size?], more: [Size?], day: Int, extra: Int) {
   require fewer.size == more.size, is_extra(more, fewer, day, extra)
   require every visit in 0..fewer.size { not is_extra(fewer, more, day, visit) }
   claim load(fewer, day) < load(more, day)
-
-  prove load(fewer.with_item_at(extra, more[extra]), day) <= load(more, day)
 }
 
 proof fn comes_closer(chosen: [Size?], was: [Size?], now: [Size?], day: Int, moved: Int) {

@@ -87,12 +87,10 @@ pub fn fill(usable: [Window?], days: [Day]) -> Schedule {
 
   ends = days[days.size - 1].date
   visits: List<Size> = List.filled_by(usable.size, visit => visit)
-  prove visits == range_list(0, usable.size)
   by_urgency = visits.sorted_by(visit => usable[visit]?.closes else ends)
   chosen = choose_days(usable, days, by_urgency)
   planned = List.filled_by(days.size, day => visits_on(day, chosen, by_urgency))
   proof loads_add_up(chosen, planned)
-  prove planned.sum(taken => taken.size) == placed(chosen)
   Schedule {
     planned,
     unplaced: visits.filter(
@@ -108,10 +106,6 @@ fn visits_on(day: Size, chosen: [Size?], order: [Size]) -> List<Size> {
   claim every visit in result { visit < chosen.size and chosen[visit] == day }
   claim every visit, choice in chosen { choice != day or result.has(visit) }
 
-  spec visits = range_list(0, chosen.size)
-  prove visits.map(visit => chosen[visit]) == chosen
-  prove visits.count(visit => chosen[visit] == day) == load(chosen, day)
-  prove order.count(visit => chosen[visit] == day) == load(chosen, day)
   order.filter(visit => chosen[visit] == day)
 }
 
