@@ -1,6 +1,7 @@
 // Runs the built server on real sockets and files, with the costliest fields that it allows: 40
 // stages each, among ten stations that have a reading for every day of the season. It's killed as
-// it spreads a correction, and has to finish that when it's started again.
+// it spreads a correction, and has to finish that when it's started again. Then one member
+// gets the largest plan that one grower's fields can make.
 import exec
 import json { Json }
 import settings
@@ -13,11 +14,15 @@ const field_count = 500
 const planted_on = Date { year: 2020, month: 1, day: 1 }
 const place: Str = `{"latitude":-12,"longitude":-55}`
 
-data Session is Json { token: Text }
+data Session is Json { id: Text, token: Text }
 data Reading is Json { date: Date, low: Int, high: Int }
 data Stage is Json { code: Text, warmth: Int, visit_span: Int }
 data Reached { reached_on: Date }
 data Field is Json { id: Text, is_updating: Bool, stages: List<Reached> }
+data Visit { stage: Text }
+data PlannedDay { date: Date, visits: List<Visit> }
+data Plan is Json { days: List<PlannedDay>, unplaced: List<Visit> }
+data Fields is Json { items: List<Field> }
 
 fn day(number: Int) -> Date { planted_on.plus_days(number) else panic("that's a date") }
 
@@ -53,13 +58,18 @@ fn upload(api: web.Client, station: Int, degrees: Int) {
   )
 }
 
-fn stock(api: web.Client) {
-  stages = List.filled_by(40, at => Stage { code: "S{at}", warmth: 100 * (at + 1), visit_span: 50 })
+fn supply_variety(api: web.Client, code: Str, step: Int) {
+  stages =
+    List.filled_by(40, at => Stage { code: "S{at}", warmth: step * (at + 1), visit_span: 50 })
   put(
     api,
-    "/varieties/cane",
+    "/varieties/{code}",
     `{"growing_range":{"base":10,"cap":30},"stages":` + json.encode(stages) + `}`,
   )
+}
+
+fn stock(api: web.Client) {
+  supply_variety(api, "cane", 100)
   months = List.filled(12, `{"low":15,"high":20}`).join(",")
   for station in 0..10 {
     put(api, "/stations/{station}", `{"place":` + place + `,"monthly_averages":[` + months + `]}`)
@@ -67,12 +77,12 @@ fn stock(api: web.Client) {
   }
 }
 
-fn plant(api: web.Client) -> Field {
+fn plant(api: web.Client, variety: Str = "cane", on: Date = planted_on) -> Field {
   body = json.object()
     .put("name", "ã".repeat(200))
     .object("place", json.object().put("latitude", -12).put("longitude", -55))
-    .put("variety", "cane")
-    .put("planted_on", planted_on)
+    .put("variety", variety)
+    .put("planted_on", on)
 
   api.post_json<Field>("/fields", body.finish())
 }
@@ -106,6 +116,31 @@ fn plant_the_rest(api: web.Client) {
   }
 }
 
+// All 200,000 of Ana's visits close within her plan. Making her a grower has to work even then.
+fn overload_one_member(office: web.Client, url: Url) {
+  var ana = web.Client { site: web.site(url) }
+  session = ana.post_json<Session>("/join", `{"name":"ana","password":"a long password"}`)
+  ana.auth = web.bearer_from_secret(copy session.token, url)
+  put(office, "/members/{session.id}/role", `{"role":"agronomist"}`)
+  supply_variety(office, "cress", 3)
+  today = ana.get_json<Plan>("/members/me/plan").days[0].date
+  for _ in 0..5_000 {
+    field = plant(ana, "cress", today)
+    put(office, "/fields/{field.id}/agronomist", json.object().put("member", session.id).finish())
+  }
+
+  plan =
+    ana.request("/members/me/plan?days=30", web.Request { max_body: 1 << 28 }).parse_json<Plan>()
+  if plan.days.sum(planned => planned.visits.size) + plan.unplaced.size != 200_000 {
+    panic("the plan doesn't have each visit once")
+  }
+
+  put(office, "/members/{session.id}/role", `{"role":"grower"}`)
+  if not office.get_json<Fields>("/fields?agronomist={session.id}").items.is_empty() {
+    panic("a grower still has fields assigned")
+  }
+}
+
 fn main() {
   url = settings.url("URL") else panic("URL isn't set")
   var api = web.Client { site: web.site(url) }, server = start()
@@ -127,6 +162,7 @@ fn main() {
 
   corrected = api.get_json<Field>("/fields/{oldest.id}")
   if corrected.stages[39].reached_on != day(200) { panic("the correction is lost") }
+  overload_one_member(api, url)
 
   // On Windows, :term is a kill.
   stopped = exec.stop(server, :term, 10s)
