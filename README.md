@@ -2,7 +2,8 @@
 
 An HTTP service that brings agronomists' visits due as crops accumulate warmth. Growers enter their
 plantings, the office supplies temperatures and varieties, and agronomists get a list of visit
-windows, with the one that closes soonest first. [NOTES.md](NOTES.md) has the finer rules.
+windows, with the one that closes soonest first, and a plan for their days. [NOTES.md](NOTES.md) has
+the finer rules.
 
 ## Running it
 
@@ -50,6 +51,9 @@ office or an admin removes a field with a visit, an observed stage or a window t
 | `GET /visits` | grower | Pending visits by closing day, or with `?show=missed` or `on_time`, latest first |
 | `PUT`, `DELETE /fields/:id/stages/:code/observation` | agronomist | The day that the stage really began |
 | `POST /fields/:id/stages/:code/visits` | agronomist | Records a visit, on the day or later |
+| `GET`, `PUT /members/:id/calendar` | agronomist | When a member works. Only they, the office or an admin may set it |
+| `GET /members/:id/plan` | agronomist | A day for each of their visits, over `?days=` 1 to 30 from today, or else 14 |
+| `PUT`, `DELETE /fields/:id/agronomist` | office | Assigns the field, as in `{"member":ID}`, or unassigns it |
 | `DELETE /fields/:id/stages/:code/visits/:date` | office | Removes a mistaken one |
 | `PUT /varieties/:code`, `/stations/:code` | office | Adds or corrects one |
 | `GET`, `POST /stations/:code/readings` | office | Daily °C. A second reading for a day replaces the first |
@@ -58,6 +62,14 @@ office or an admin removes a field with a visit, an observed stage or a window t
 | `PUT`, `DELETE /members/:id/approval` | office | Approves a member, or takes that back. `GET /members` shows `is_approved` |
 
 A list has `items`, and `next` if there are more. Pass that as `?from=`, with a `limit` of up to 200.
+
+Fields and listed visits show `grower_name`, and if the field is assigned, `agronomist` and
+`agronomist_name`. `GET /fields` and `GET /visits` take `?agronomist=` with an id, `me` or `none`.
+That passes over the other rows one by one, which takes up to 3 ms for 5,000 visits and 70 ms for
+200,000. Any agronomist may still work on any field.
+
+In a calendar's or a plan's path, `me` is the caller. Naming a grower there or in an assignment gets
+409 `not_agronomist`. Making a member a grower unassigns all their fields, and keeps their calendar.
 
 ## How a window is found
 
@@ -77,6 +89,23 @@ Undoing a mistaken observation or correction doesn't take back an on-time visit 
 mistake put a late visit inside a window, that visit stays `on_time`, and a `not_visited` can stay
 `window_moved`. The visit's `announced` shows what happened: each window, the day and the cause of
 its announcement, and the day that it was withdrawn.
+
+## How a plan is made
+
+Everyone's calendar starts as `{"visits_per_day":[4,4,4,4,4,0,0],"days_off":[]}`. Setting one takes
+both parts: seven numbers from 0 to 20, Monday first, and at most 366 dates, which come back sorted
+and without repeats. A day's `room` is its weekday's number, or 0 on a day off. Each visit dated
+today that the member recorded, on any field, takes one from today's, down to 0.
+
+A plan has the upcoming, due and overdue visits of the member's fields, and each takes one place. An
+upcoming or due one can use the days of its current window, from today on. An overdue one can use
+the unbroken run of days that still count, beginning today. Each of the `days` in turn takes the
+`visits` whose last usable day is soonest, up to its room. `unplaced` has those that got no day and
+can use none after the plan ends. Ties, and `unplaced`, keep the pending list's order.
+
+**A plan ignores travel,** so one day's fields may be far apart. It's advice, worked out afresh each
+time: it saves nothing, and a day off excuses no miss. It isn't paged. One for 2,000 typical fields
+takes about 15 ms, and one with 200,000 unplaced visits takes a second and 500 MB of memory.
 
 ## What is proved, and what isn't
 
@@ -146,6 +175,31 @@ and it's only tested that routes give that the right rows, caller and date, and 
   an observed stage. Whenever a visit is missed as `not_visited`, `visited_early` or `visited_late`,
   it has such a window. A correction leaves it with one, unless the clock was set back.
 - Only tested: which refusal is given, and that other fields can still be removed.
+
+**9. A visit on its planned day is on time.**
+- Proved: a visit is only put on one of its usable days. Those are the days described above, none is
+  past, and a visit on any of them is on time by the windows that have been announced.
+- Only tested: that such a visit is accepted. While a plan says `is_updating`, the office's change
+  may not have reached its windows yet.
+
+**10. No day is overfull, and no visit is there twice.**
+- Proved: a day's room is its calendar's, less the visits made, and it gets no more visits than that.
+  No visit that was found is placed or listed twice. It's unplaced exactly if it got no day and can
+  use none after the plan.
+- Only tested: finding each of the member's pending visits once, counting the visits that they made
+  today, and the order within a day and within `unplaced`, by examples and against a plain model.
+
+**11. No other choice fits more visits.**
+- Proved: of all the ways to give the visits that were found one usable day each, or none, within
+  each day's room, none places more than the plan does. A visit only misses out on a usable day for
+  an earlier one, or because that day is full of visits that go before it.
+
+**12. The office assigns fields, and a calendar is its member's.**
+- Proved: no route lets anyone but its member, the office or an admin change a calendar.
+- Checked at each save: only the office or an admin assigns or unassigns a field that stays, a
+  removed field's assignment goes with it, and no field is assigned to a grower or left with one.
+- Only tested: the lists' `?agronomist=`, the names shown, who may read a calendar or a plan, and
+  that assigning changes nothing else.
 
 Each save also checks that only the office supplies varieties and weather or removes a visit, that a
 grower has at most 5,000 fields, and that a correction counts just if a grower or an agronomist
