@@ -1,5 +1,10 @@
 # Notes
 
+## Open questions
+- Should a visit that's made in a window after it has lapsed still be on time? It is, since SPEC.md
+  and rule 1 say that weather never turns such a visit into a miss. So recording one turns a missed
+  visit into an on-time one.
+
 ## Rules that must always hold
 1. A visit that I made within an announced window is never called missed because the weather was
    corrected, even if I only record it after the correction.
@@ -17,6 +22,9 @@
 11. No other choice of usable days would fit more visits into my plan.
 12. Only the office or an admin assigns a field, and no grower has one assigned to them. Nobody but
     me, the office or an admin sets my calendar.
+13. No visit stays overdue for, or is planned on, a day that comes after every window holding that
+    day lapses.
+14. The current window never lapses.
 
 ## Other rules
 - Dates are days in Brasília. A window includes its first and last days.
@@ -30,8 +38,15 @@
 - A planting may be in the future. A reading, an observation or a visit may not.
 - The office gives each promised stage its `visit_span`, and each station its twelve monthly
   averages, which aren't worked out from the readings. Growers don't report stages.
-- Every announced window counts until it's withdrawn. Only an observation, or a correction to the
-  field or its variety, withdraws one.
+- A visit in any announced window is on time until that's withdrawn, even if it has lapsed. Only an
+  observation, or a correction to the field or its variety, withdraws one.
+- A window that weather moves, or puts out of reach, lapses three days after the day that its field
+  is forecast again. Later moves of other windows don't extend that. It loses its `lapses_after` if
+  weather returns to it, and keeps it if it's withdrawn.
+- In older data, a window that was replaced but not withdrawn is taken as replaced on the day of its
+  stage's latest announcement, and the current one as having become current that day.
+- Once its current window has closed, a visit is overdue while it has a day left in a window that
+  hasn't lapsed or been withdrawn before that day. After that it's missed.
 - An observation or a correction withdraws a stage's earlier windows only if it moves that stage's
   window or is the observation of that stage, and only from the next day. A change to a station
   counts as weather.
@@ -40,19 +55,22 @@
 - Undoing a mistaken observation or correction doesn't take back an on-time visit or an excuse.
 - A visit whose stage is never reached stays `out_of_reach`, at the end of the pending list, and
   isn't missed, even after the season or if it once had a window.
-- An overdue visit ranks by its last day that counts.
+- An overdue visit ranks by the last day that it has left.
 - Pending visits that close on the same day go in the order that their fields were entered.
-- A missed visit gets the first reason that fits: no window was announced before it was over; the
-  last that was got withdrawn, on a day that cut a window short; a visit was late; one was early;
-  nobody came. Those three go by the latest window if it was announced in time, or else by the last
-  that was.
+- A missed visit gets the first reason that fits: lapsing cut short the last window that became
+  current before it was over; no window was announced before it was over; the last that was got
+  withdrawn, on a day that cut a window short; a visit was late; one was early; nobody came. Those
+  three go by the latest window if it was announced in time, or else by the last that was and wasn't
+  cut short. If there's none, it's `window_moved`.
+- Lapsing has still cut a window short if weather only returns to it once it's over. It hasn't if a
+  withdrawal took one of the days that it had left.
 - A field is one planting, and belongs to whoever entered it. Its variety can't be swapped: remove
   it and enter it again.
 - Only the office or an admin can remove a field that has a recorded visit, an observed stage or a
   window that has run out. Others get `visited` for the first, or else `has_history`. An observation
   that has been removed no longer counts.
 - A window has run out if its last day is past, it was announced on or before that day, and it
-  wasn't withdrawn before that day. The visit's status now doesn't matter.
+  wasn't withdrawn before that day. Neither its lapsing nor the visit's status now matters.
 - A planted variety's numbers can be corrected, but not its stages' codes or which have visits.
 - Temperatures are from -60 to 60 °C, to a tenth. One bad or repeated day refuses a whole upload.
 - Everyone starts unapproved, also in data from before there were approvals, and only a grower needs
@@ -74,4 +92,4 @@
 - A calendar's 366 dates are counted as they're sent, with any repeats. They may be in the past.
 - A visit dated today takes from its recorder's room whether or not it was on time. Removing it, or
   its field, gives the room back.
-- An overdue visit for which today doesn't count is unplaced, even if a later day of the plan counts.
+- An overdue visit is unplaced if today isn't one of its days left, even if a later day of the plan is.
