@@ -20,18 +20,35 @@ pub table Cause     | withdraws: Bool | phrase: Str {
 
 pub Cause is Json
 
-pub data Announcement { window: Window, made_on: Date, cause: Cause, withdrawn_on: Date? = none }
+// `lapses_after` is set while weather has replaced the window. Nobody is expected on its days after
+// that, but whoever does go on one is still on time.
+pub data Announcement {
+  window: Window,
+  made_on: Date,
+  cause: Cause,
+  withdrawn_on: Date? = none,
+  lapses_after: Date? = none,
+}
+
 pub Announcement is Json
+
+// Long enough to finish a trip that's already arranged.
+const days_to_lapse = 3
 
 // A withdrawal only takes effect the next day, so it never reaches a visit that was already made.
 fn Announcement.covers(self, day: Date) -> Bool {
   @window.opens <= day <= @window.closes and day <= (@withdrawn_on else day)
 }
 
-// Whether this is `earlier` as it was, or else withdrawn today.
+fn Announcement.is_same_but_for_lapse(self, other: Announcement) -> Bool {
+  self == Announcement { ..other, lapses_after: @lapses_after }
+}
+
+// Whether this is `earlier` as it was, or else withdrawn today, apart from when it lapses.
 fn Announcement.follows(self, earlier: Announcement, today: Date) -> Bool {
-  self == earlier
-    or (earlier.withdrawn_on is none and self == Announcement { ..earlier, withdrawn_on: today })
+  @is_same_but_for_lapse(earlier)
+    or (earlier.withdrawn_on is none
+      and @is_same_but_for_lapse(Announcement { ..earlier, withdrawn_on: today }))
 }
 
 // None if it was withdrawn before it opened.
@@ -115,13 +132,16 @@ pub fn Promise.keeps_record_of(self, earlier: Promise, today: Date) -> Bool {
     }
 }
 
-// Whether all that `earlier` had announced is exactly as it was.
+// Whether all that `earlier` had announced is as it was, apart from when it lapses.
 pub fn Promise.only_adds_to(self, earlier: Promise) -> Bool {
   claim every day: Date {
     if result and earlier.counts(day) { @counts(day) }
   }
 
-  @announcements.first_items(earlier.announcements.size) == earlier.announcements
+  earlier.announcements.size <= @announcements.size
+    and every at, announced in earlier.announcements {
+      @announcements[at].is_same_but_for_lapse(announced)
+    }
 }
 
 // While the record is kept, a visit that has been made is on time however much later it's entered.
@@ -170,14 +190,17 @@ pub fn Promise.announce(edit self, window: Window?, cause: Cause, today: Date) {
   }
 
   if window == @window { return }
-  @window = window
-  if cause.withdraws {
-    @announcements = @announcements.map(earlier => {
-      Announcement { ..earlier, withdrawn_on: earlier.withdrawn_on else today }
-    })
-  }
+  replaced = replace(edit @window, window)
+  lapses_after = calendar.days_after(today, days_to_lapse)
+  @announcements = @announcements.map(earlier => {
+    if earlier.withdrawn_on is not none { return earlier }
+    if cause.withdraws { return Announcement { ..earlier, withdrawn_on: today } }
+    if earlier.window == replaced { return Announcement { ..earlier, lapses_after } }
+    if earlier.window == window { return Announcement { ..earlier, lapses_after: none } }
+    earlier
+  })
 
-  // A forecast often swings back to a window that still stands, which isn't listed again.
+  // A forecast often swings back to a window that wasn't withdrawn, which isn't listed again.
   moved = window else return
   if not @announcements.any(earlier => earlier.window == moved and earlier.withdrawn_on is none) {
     @announcements.push(Announcement { window: moved, made_on: today, cause })

@@ -71,3 +71,23 @@ test "a visit that was made, is missed or is out of reach can use no day" {
   expect promised().usable_days(day(15)) is none
   expect promised().moved(none, :weather, 2).usable_days(day(11)) is none
 }
+
+fn Promise.lapses(self) -> List<Date?> { @announcements.map(it => it.lapses_after) }
+
+test "a window lapses three days after weather last replaced it" {
+  replaced = promised().moved(each(none, some(days(11, 15))), :weather, 2)
+  expect replaced.lapses()[0] == day(5)
+  expect replaced.moved(days(12, 16), :weather, 4).lapses()[0] == day(5)
+
+  back = replaced.moved(days(10, 14), :weather, each(3, 9, 20))
+  expect back.lapses()[0] is none
+  expect back.moved(days(12, 16), :weather, 21).lapses()[0] == day(24)
+}
+
+test "a withdrawn window's lapse stays as it was, even if its days are announced again" {
+  promise = promised()
+    .moved(days(11, 15), :weather, 2)
+    .moved(days(12, 16), :observation, 3)
+    .moved(days(10, 14), :weather, 4)
+  expect promise.lapses() == [day(5), none, day(7), none]
+}

@@ -1,7 +1,9 @@
-import server/scenarios { set_disk_fault }
+import json
+import server/scenarios { TestClient, day, set_disk_fault, wait }
+import ./promise { Announcement }
 import ./scene {
-  agenda, maize, plant, set_weather, sign_up, station_at, stocked_office, upload_ten_days,
-  wait_for_forecasts, with_server,
+  agenda, maize, office_with_one_visit, reading, upload, plant, set_weather, sign_up, station_at,
+  stocked_office, upload_ten_days, wait_for_forecasts, with_server,
 }
 
 with scenarios
@@ -71,5 +73,31 @@ test "whatever fails, weather that was saved reaches every field" {
     expect saved == 10 or (saved == 0 and reply.end is not :status(204))
     window = if saved == 10 { "2027-03-04 2027-03-08" } else { "2027-03-10 2027-03-14" }
     expect agenda(office).count(line => line.contains(window)) == batch_size + 1
+  })
+}
+
+// Gives these days one temperature, and returns when each of the field's V4 windows then lapses.
+fn lapses_with(office: TestClient, field: Str, degrees: Str, dates: [Str]) -> List<Text> {
+  expect upload(office, "home", dates.map(date => reading(date, degrees, degrees))).status() == 204
+  wait_for_forecasts(office)
+  listed = office.get(field).json_at("stages.1.visit.announced")
+  json.decode<List<Announcement>>(listed).map(it => it.lapses_after.map(on => "{on}") else "never")
+}
+
+test "each replaced window has its own day to lapse, which it loses if weather returns to it" {
+  with_server(() => {
+    office = office_with_one_visit()
+    field = plant(office, "2027-02-20")
+    expect lapses_with(office, field, "30", ["2027-02-28"]) == ["2027-03-04", "never"]
+    wait(day * 2)
+    expect lapses_with(office, field, "30", ["2027-03-02"]) == ["2027-03-04", "2027-03-06", "never"]
+    wait(day * 5)
+    expect lapses_with(office, field, "20", ["2027-02-28", "2027-03-02"])
+      == ["never", "2027-03-06", "2027-03-11"]
+
+    wait(day * 8)
+    expect agenda(office) == ["north V4 2027-03-12 2027-03-16 due"]
+    wait(day)
+    expect office.get(field).text_at("stages.1.visit.missed.reason") == "not_visited"
   })
 }
