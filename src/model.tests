@@ -21,12 +21,14 @@ data Crop {
   is_assigned: Bool = false,
 }
 
-// `counting` is the days on which a visit is on time.
+// `counting` is the days on which a visit is on time. `awaited` is those that haven't lapsed, each
+// with its window.
 data Owed {
   crop: Size,
   stage: Text,
   window: (Int, Int) = (0, 0),
   counting: List<Int> = [],
+  awaited: List<(Int, (Int, Int))> = [],
   visits: List<Int> = [],
 }
 
@@ -49,16 +51,27 @@ fn Model.announce(edit self, withdraws: Bool) {
     (opens_at, closes_at) = if owed.stage == "V4" { (200, 240) } else { (600, 660) }
     crop = @crops[owed.crop]
     window = (crop.day_with(opens_at, february), crop.day_with(closes_at, february))
-    if withdraws and window != owed.window { owed.counting.retain(day => day <= today) }
-    owed.window = window
-    for day in window.0..=window.1 { owed.counting.push(day) }
+    replaced = replace(edit owed.window, window)
+    if window == replaced { continue }
+    owed.awaited.retain(((day, holder)) => holder != replaced or day <= today + 3)
+    if withdraws {
+      owed.counting.retain(day => day <= today)
+      owed.awaited.retain(((day, _)) => day <= today)
+    }
+
+    for day in window.0..=window.1 {
+      owed.counting.push(day)
+      owed.awaited.push((day, window))
+    }
   }
 }
+
+fn Owed.days(self) -> List<Int> { @awaited.map(((day, _)) => day) }
 
 // Its status, and the list that it's in.
 fn Owed.standing(self, today: Int) -> (Text, Text) {
   if @visits.any(day => @counting.has(day)) { return ("on_time", "on_time") }
-  if @counting.all(day => day < today) { return ("missed", "missed") }
+  if @days().all(day => day < today) { return ("missed", "missed") }
   if today > @window.1 { return ("overdue", "pending") }
   if today < @window.0 { ("upcoming", "pending") } else { ("due", "pending") }
 }
@@ -66,7 +79,7 @@ fn Owed.standing(self, today: Int) -> (Text, Text) {
 // The day that its window closes, or once that has passed, the last day that's left to keep it.
 fn Owed.rank(self, today: Int) -> Int {
   if @standing(today).0 != "overdue" { return @window.1 }
-  @counting.max() else panic("it has a day left")
+  @days().max() else panic("it has a day left")
 }
 
 fn Model.list(self, show: Str, grower: Size?, is_assigned: Bool? = none) -> List<Text> {
@@ -85,7 +98,7 @@ fn Model.list(self, show: Str, grower: Size?, is_assigned: Bool? = none) -> List
 fn Owed.usable(self, today: Int) -> List<Int> {
   is_overdue = @standing(today).0 == "overdue"
   var days = List<Int>(), day = max(today, @window.0)
-  while day <= @window.1 or (is_overdue and @counting.has(day)) {
+  while day <= @window.1 or (is_overdue and @days().has(day)) {
     days.push(day)
     day += 1
   }

@@ -139,12 +139,35 @@ test "a plan uses no older window, though a visit in one is still on time" {
 
 test "an overdue visit is only placed once today counts" {
   with_server(() => {
-    Firm { office, ana, .. } = firm_with([9, 14])
+    Firm { office, ana, .. } = firm_with([9, 12])
     set_weather(office, "30")
     expect plan_of(ana) == "A on 01, B unplaced"
 
-    wait(day * 5)
-    expect plan_of(ana) == "B on 08"
+    wait(day * 3)
+    expect plan_of(ana) == "AB on 04"
+  })
+}
+
+test "a visit whose old window lapses before it opens is missed at once, and leaves the plan" {
+  with_server(() => {
+    Firm { office, ana, fields, .. } = firm_with([9, 14])
+    set_weather(office, "30")
+    expect ana.get(fields[1]).text_at("stages.1.visit.status") == "missed"
+    expect plan_of(ana) == "A on 01"
+  })
+}
+
+test "an overdue visit is ranked and planned by the days before its window lapses" {
+  with_server(() => {
+    Firm { office, ana, .. } = firm_with([19, 10])
+    set_weather(office, "30")
+    expect names_at(ana.get("/visits"), "items") == "BA"
+
+    _ = set_calendar(ana, "me", [4, 4, 4, 4, 4, 0, 0], ["2027-03-02", "2027-03-03"])
+    wait(day)
+    expect plan_of(ana) == "BA on 04"
+    _ = set_calendar(ana, "me", [4, 4, 4, 4, 4, 0, 0], ["2027-03-02", "2027-03-03", "2027-03-04"])
+    expect plan_of(ana) == "A on 05, B unplaced"
   })
 }
 
@@ -199,15 +222,15 @@ test "an overdue visit is placed by the end of its run, but tied and unplaced by
   with_server(() => {
     Firm { office, ann, ana, .. } = firm_with([6])
 
-    // A counts until March 2, and again from March 8 to 12, so it's last in the pending list.
-    for degrees in ["10", "30"] { set_weather(office, degrees) }
+    // A has until March 2, and then March 4, so it's after B in the pending list.
+    for degrees in ["14", "30"] { set_weather(office, degrees) }
     for (name, planted_on) in [("B", "2027-02-17"), ("C", "2027-02-18"), ("D", "2027-02-16")] {
       _ = assign_to(office, plant(ann, planted_on, name), id_of(office, "ana"))
     }
 
-    expect names_at(ana.get("/visits"), "items") == "DBCA"
+    expect names_at(ana.get("/visits"), "items") == "DBAC"
     expect plan_of(ana) == "DABC on 01"
     _ = set_calendar(ana, "me", [0; 7])
-    expect plan_of(ana) == "DBCA unplaced"
+    expect plan_of(ana) == "DBAC unplaced"
   })
 }

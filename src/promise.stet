@@ -40,6 +40,8 @@ fn Announcement.covers(self, day: Date) -> Bool {
   @window.opens <= day <= @window.closes and day <= (@withdrawn_on else day)
 }
 
+fn Announcement.awaits(self, day: Date) -> Bool { @covers(day) and day <= (@lapses_after else day) }
+
 fn Announcement.is_same_but_for_lapse(self, other: Announcement) -> Bool {
   self == Announcement { ..other, lapses_after: @lapses_after }
 }
@@ -51,14 +53,16 @@ fn Announcement.follows(self, earlier: Announcement, today: Date) -> Bool {
       and @is_same_but_for_lapse(Announcement { ..earlier, withdrawn_on: today }))
 }
 
-// None if it was withdrawn before it opened.
+// None if it lapses or was withdrawn before it opens.
 fn Announcement.last_day(self) -> Date? {
-  last = if @withdrawn_on is some(on) and on < @window.closes { on } else { @window.closes }
+  var last = @window.closes
+  if @withdrawn_on is some(on) and on < last { last = on }
+  if @lapses_after is some(after) and after < last { last = after }
   if last < @window.opens { none } else { last }
 }
 
 fn Announcement.has_day_left(self, today: Date) -> Bool {
-  @covers(if today < @window.opens { @window.opens } else { today })
+  @awaits(if today < @window.opens { @window.opens } else { today })
 }
 
 pub data Visit { date: Date, recorded_by: Text }
@@ -98,6 +102,23 @@ pub fn Promise.covers(self, day: Date) -> Bool {
   claim result == @counts(day)
 
   @announcements.any(announced => announced.covers(day))
+}
+
+// The day is in a window that neither lapses nor was withdrawn before it. Claims use this in place
+// of `awaits`.
+spec fn Promise.is_live(self, day: Date) -> Bool {
+  any announced in @announcements {
+    announced.window.opens <= day <= announced.window.closes
+      and not (announced.withdrawn_on is some(withdrawn) and withdrawn < day)
+      and not (announced.lapses_after is some(lapse) and lapse < day)
+  }
+}
+
+// Whether a visit is still expected on this day.
+fn Promise.awaits(self, day: Date) -> Bool {
+  claim result == @is_live(day)
+
+  @announcements.any(announced => announced.awaits(day))
 }
 
 pub fn Promise.is_kept(self) -> Bool {
@@ -220,7 +241,7 @@ pub fn Promise.confirm(edit self, today: Date) {
   })
 }
 
-// `overdue` means that the window has closed, but one that was announced before it still counts.
+// `overdue` means that the window has closed, but an older one still has a day left.
 pub type Status = upcoming | due | overdue | on_time | missed | out_of_reach
 
 pub fn Promise.status(self, today: Date) -> Status {
@@ -236,14 +257,14 @@ pub fn Promise.status(self, today: Date) -> Status {
   // Whoever goes on a day that the visit is due is on time.
   claim if result is :due { @counts(today) }
 
-  // Nothing is called missed while a visit could still be on time.
+  // Nothing is called missed while it has a day left.
   claim every day: Date {
-    if result is :missed and day >= today { not @counts(day) }
+    if result is :missed and day >= today { not @is_live(day) }
   }
 
-  // Nothing stays overdue once no visit could be, so then it's missed.
+  // Nothing stays overdue for days that have lapsed or were withdrawn, so then it's missed.
   claim if result is :overdue {
-    any day: Date { day >= today and @counts(day) }
+    any day: Date { day >= today and @is_live(day) }
   }
 
   if @is_kept() { return :on_time }
@@ -256,11 +277,11 @@ pub fn Promise.status(self, today: Date) -> Status {
 // One that has no window goes after all the others.
 pub fn Promise.closes(self) -> Date { @window?.closes else Date { year: 9999, month: 12, day: 31 } }
 
-// The last day on which a visit is on time.
+// The last day on which a visit is expected.
 fn Promise.last_day(self) -> Date? {
-  claim if result is some(last) { @counts(last) }
+  claim if result is some(last) { @is_live(last) }
   claim every day: Date {
-    if @counts(day) { result is some(last) and day <= last }
+    if @is_live(day) { result is some(last) and day <= last }
   }
 
   @announcements.filter_map(announced => announced.last_day()).max()
@@ -280,7 +301,7 @@ pub fn Promise.deadline(self, today: Date) -> Date? {
 
   // An overdue visit is as urgent as its last chance.
   claim if @status(today) is :overdue {
-    result is some(last) and @counts(last) and every day: Date { day <= last or not @counts(day) }
+    result is some(last) and @is_live(last) and every day: Date { day <= last or not @is_live(day) }
   }
 
   // A walk of `deadlines` from today on passes no pending visit by.
@@ -295,10 +316,10 @@ pub fn Promise.deadline(self, today: Date) -> Date? {
 
 // The days on which a plan may put this visit, or none if there are none.
 pub fn Promise.usable_days(self, today: Date) -> Window? {
-  // Whoever goes on one of them is on time.
+  // Whoever goes on one of them is on time, and none has lapsed.
   claim every day: Date {
     if result is some(usable) and usable.opens <= day <= usable.closes {
-      today <= day and @counts(day)
+      today <= day and @counts(day) and @is_live(day)
     }
   }
 
@@ -306,8 +327,8 @@ pub fn Promise.usable_days(self, today: Date) -> Window? {
     :upcoming => result == @window
     :due => result?.opens == today and result?.closes == @window?.closes
     :overdue => match result {
-      some(run) => run.opens == today and not @counts(calendar.days_after(run.closes, 1))
-      none => not @counts(today)
+      some(run) => run.opens == today and not @is_live(calendar.days_after(run.closes, 1))
+      none => not @is_live(today)
     }
     :on_time | :missed | :out_of_reach => result is none
   }
@@ -321,11 +342,11 @@ pub fn Promise.usable_days(self, today: Date) -> Window? {
 }
 
 fn Promise.unbroken_run_from(self, first: Date) -> Window? {
-  if not @covers(first) { return none }
+  if not @awaits(first) { return none }
   var last = first
   loop {
     next = calendar.days_after(last, 1)
-    if not @covers(next) { return Window { opens: first, closes: last } }
+    if not @awaits(next) { return Window { opens: first, closes: last } }
     last = next
   }
 }

@@ -58,12 +58,12 @@ test "an upcoming or due visit can use what's left of its window, and no older o
 
 test "an overdue visit can use the unbroken run of days that count, beginning today" {
   promise = promised()
-    .moved(days(20, 22), :weather, 1)
-    .moved(days(15, 18), :weather, 1)
-    .moved(days(3, 6), :weather, 1)
-  expect [9, 11, 18, 19, 20].map(on => promise.usable_days(day(on)))
-    == [none, days(11, 18), days(18, 18), none, days(20, 22)]
-  expect promise.moved(days(2, 5), :observation, 11).usable_days(day(11)) == days(11, 11)
+    .moved(days(17, 22), :weather, 14)
+    .moved(days(15, 15), :weather, 14)
+    .moved(days(3, 6), :weather, 14)
+  expect [9, 14, 15, 16, 17, 18].map(on => promise.usable_days(day(on)))
+    == [none, days(14, 15), days(15, 15), none, days(17, 17), none]
+  expect promise.moved(days(2, 5), :observation, 14).usable_days(day(14)) == days(14, 14)
 }
 
 test "a visit that was made, is missed or is out of reach can use no day" {
@@ -90,4 +90,15 @@ test "a withdrawn window's lapse stays as it was, even if its days are announced
     .moved(days(12, 16), :observation, 3)
     .moved(days(10, 14), :weather, 4)
   expect promise.lapses() == [day(5), none, day(7), none]
+}
+
+test "a replaced window keeps a visit overdue only if it opens before it lapses" {
+  expect promised().moved(days(1, 3), :weather, 6).status(day(6)) == :missed
+  promise = promised().moved(days(1, 3), :weather, 7)
+  expect [7, 10, 11].map(on => promise.deadline(day(on))) == [day(10), day(10), none]
+}
+
+test "withdrawing a window that has lapsed doesn't bring a day back" {
+  promise = promised().moved(days(1, 3), :weather, 7).moved(days(2, 4), :observation, 12)
+  expect promise.status(day(12)) == :missed
 }

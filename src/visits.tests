@@ -1,8 +1,9 @@
 import tasks
 import server/scenarios { TestClient, day, power_loss, start, wait }
 import ./scene {
-  agenda, hire, maize, observe, paged_agenda, plant, reading, station_at, upload, set_weather,
-  sign_up, stocked_office, upload_ten_days, visit, wait_for_forecasts, with_server,
+  agenda, hire, maize, office_with_one_visit, observe, paged_agenda, plant, reading, station_at,
+  upload, set_weather, sign_up, stocked_office, upload_ten_days, visit, wait_for_forecasts,
+  with_server,
 }
 
 with scenarios
@@ -73,10 +74,34 @@ test "an overdue visit stays in the pending list until its last announced day is
       == ["south V4 2027-02-28 2027-03-04 due", "north V4 2027-02-23 2027-02-25 overdue"]
     expect agenda(office, "show=missed") == ["late V4 2027-02-23 2027-02-25 missed"]
 
+    // South's old window, of March 10 to 14, lapses before it opens.
     wait(day)
-    expect agenda(office)[0] == "south V4 2027-02-28 2027-03-04 overdue"
-    expect agenda(office, "show=missed")
-      == ["late V4 2027-02-23 2027-02-25 missed", "north V4 2027-02-23 2027-02-25 missed"]
+    expect agenda(office)[0] == "north R1 2027-03-30 2027-04-05 upcoming"
+    expect agenda(office, "show=missed") == [
+      "south V4 2027-02-28 2027-03-04 missed",
+      "late V4 2027-02-23 2027-02-25 missed",
+      "north V4 2027-02-23 2027-02-25 missed",
+    ]
+  })
+}
+
+test "an overdue visit is missed once its old window lapses, but is on time if it's made in it" {
+  with_server(() => {
+    office = office_with_one_visit()
+    field = plant(office, "2027-02-09")  // announced for March 1 to 5
+    set_weather(office, "30")
+    shown = office.get(field)
+    expect shown.text_at("stages.1.visit.announced.0.lapses_after") == "2027-03-04"
+    expect not shown.json_at("stages.1.visit.announced.1").contains("lapses_after")
+
+    power_loss()
+    start([])
+    wait(day * 3)
+    expect agenda(office) == ["north V4 2027-02-24 2027-02-26 overdue"]
+    wait(day)
+    expect agenda(office).is_empty()
+    expect agenda(office, "show=missed") == ["north V4 2027-02-24 2027-02-26 missed"]
+    expect visit(office, field, "V4", "2027-03-05").text_at("visit.status") == "on_time"
   })
 }
 
@@ -84,9 +109,10 @@ test "a window that closes tonight comes before an overdue visit that has days t
   with_server(() => {
     office = stocked_office()
     _ = plant(office, "2027-02-18", "south")  // announced for March 10 to 14
+    wait(day * 6)
     set_weather(office, "30")
     _ = plant(office, "2027-02-20", "east")
-    wait(day * 7)
+    wait(day)
     expect agenda(office)[..2]
       == ["east V4 2027-03-04 2027-03-08 due", "south V4 2027-02-28 2027-03-04 overdue"]
   })
