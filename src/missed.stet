@@ -11,6 +11,10 @@ pub fn explain(promised: Promise, today: Date) -> Explanation? {
   claim (result is not none) == (promised.status(today) is :missed)
   claim if result is some(given) { is_true_of(given.reason, promised, given.window) }
 
+  claim if result is some(given) and promised.cut_short is not none {
+    given.reason is :window_moved
+  }
+
   // An agronomist is only blamed over a window that they could have kept.
   claim if result is some(given) and given.reason is :not_visited | :visited_early | :visited_late {
     any announced in promised.announcements {
@@ -25,6 +29,12 @@ pub fn explain(promised: Promise, today: Date) -> Explanation? {
 
   if promised.status(today) is not :missed { return none }
   latest = promised.window else panic("only a window can be missed")
+  if promised.cut_short is some(cut) {
+    message = "On {cut.replaced_on}, new weather records replaced the window of "
+      + "{span_of(cut.window)}, and the next came too late. It is now {span_of(latest)}."
+    return Explanation { reason: :window_moved, window: latest, message }
+  }
+
   history = promised.announcements
   last_in_time = history.find_last_where(it => it.made_on <= it.window.closes) else {
     message = "The window of {span_of(latest)} was over before it could be announced."
@@ -36,10 +46,12 @@ pub fn explain(promised: Promise, today: Date) -> Explanation? {
     return Explanation { reason: :window_moved, window: latest, message }
   }
 
-  was_in_time = history.any(
-    it => it.window == latest and it.made_on <= latest.closes and it.withdrawn_on is none
-  )
-  window = if was_in_time { latest } else { history[last_in_time].window }
+  window = window_to_judge_by(history, latest) else {
+    message =
+      "Each window that came in time was moved before it closed. It is now {span_of(latest)}."
+    return Explanation { reason: :window_moved, window: latest, message }
+  }
+
   span = span_of(window)
   dates = promised.visits.map(visit => visit.date)
   if dates.filter(date => date > window.closes).min() is some(late) {
@@ -69,6 +81,12 @@ pub fn explain(promised: Promise, today: Date) -> Explanation? {
 
 fn span_of(window: Window) -> Text { "{window.opens} to {window.closes}" }
 
+fn window_to_judge_by(announcements: [Announcement], latest: Window) -> Window? {
+  whole = announcements.filter(it => it.made_on <= it.window.closes and it.awaits(it.window.closes))
+  if whole.any(it => it.window == latest and it.withdrawn_on is none) { return latest }
+  whole.last()?.window
+}
+
 // Says what took back a window that still had days to run, if it left none in its place. No
 // announcement after `last_in_time` was made before its window was over.
 fn move_into_past(announcements: [Announcement], last_in_time: Size) -> Text? {
@@ -84,10 +102,21 @@ fn move_into_past(announcements: [Announcement], last_in_time: Size) -> Text? {
   "On {on}, {move.cause.phrase} moved the window into the past."
 }
 
-// The window was announced before it was over, and counted until it closed.
+// The window was announced before it was over, and neither lapsed nor was withdrawn before it
+// closed.
 spec fn ran_its_course(announced: Announcement) -> Bool {
   announced.made_on <= announced.window.closes
     and not (announced.withdrawn_on is some(on) and on < announced.window.closes)
+    and not (announced.lapses_after is some(last) and last < announced.window.closes)
+}
+
+spec fn was_taken_back(promised: Promise) -> Bool {
+  (any announced in promised.announcements {
+    announced.withdrawn_on is some(on) and on < announced.window.closes
+  })
+    and promised.announcements.last_where(
+      announced => announced.made_on <= announced.window.closes
+    )?.withdrawn_on is not none
 }
 
 spec fn is_true_of(reason: Reason, promised: Promise, window: Window) -> Bool {
@@ -95,12 +124,10 @@ spec fn is_true_of(reason: Reason, promised: Promise, window: Window) -> Bool {
     :announced_too_late => every announced in promised.announcements {
       announced.window.closes < announced.made_on
     }
-    :window_moved => (any announced in promised.announcements {
-      announced.withdrawn_on is some(on) and on < announced.window.closes
-    })
-      and promised.announcements.last_where(
-        announced => announced.made_on <= announced.window.closes
-      )?.withdrawn_on is not none
+    :window_moved => promised.cut_short is not none
+      or was_taken_back(promised)
+      or (promised.announcements.any(announced => announced.made_on <= announced.window.closes)
+        and every announced in promised.announcements { not ran_its_course(announced) })
     :visited_late => any visit in promised.visits { visit.date > window.closes }
     :visited_early => not promised.visits.is_empty()
       and every visit in promised.visits { visit.date < window.opens }

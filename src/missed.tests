@@ -1,6 +1,9 @@
 import server/scenarios { TestClient, day, wait }
 import ./promise { Cause, Visit }
-import ./scene { observe, plant, stocked_office, visit, with_server }
+import ./scene {
+  hire, office_with_one_visit, reading, set_weather, upload, agenda, observe, plant, stocked_office,
+  visit, with_server,
+}
 
 with scenarios
 
@@ -100,7 +103,9 @@ test "a move is only the reason if it cut a window short, and no other came in t
   expect explained([entered, (13, :observation, (3, 6))]).reason == :window_moved
   expect explained([entered, (14, :observation, (3, 6))]).reason == :not_visited
   expect explained([entered, (8, :observation, (3, 8))]).reason == :not_visited
-  expect explained([entered, (8, :weather, (3, 6))]).reason == :not_visited
+  expect explained([entered, (10, :weather, (3, 6))]).reason == :window_moved
+  expect explained([entered, (11, :weather, (3, 6))]).reason == :not_visited
+  expect explained([entered, (8, :weather, (3, 8))]).reason == :not_visited
   expect explained([
     entered,
     (8, :observation, (3, 6)),
@@ -130,4 +135,92 @@ test "a miss is measured against the window that was announced in time" {
 test "of the windows that were announced in time, the latest forecast's is named" {
   expect explained([entered, (2, :weather, (11, 15)), (3, :weather, (10, 14))], [16]).message
     == "The visit on 2027-03-16 was 2 days after the window of 2027-03-10 to 2027-03-14."
+}
+
+test "a window that lapsed before it closed is put down to the weather" {
+  with_server(() => {
+    office = office_with_one_visit()
+    _ = plant(office, "2027-02-09")
+    set_weather(office, "30")
+    wait(day * 4)
+    expect why(office)
+      == "window_moved: On 2027-03-01, new weather records replaced the window of 2027-03-01 to "
+        + "2027-03-05, and the next came too late. It is now 2027-02-24 to 2027-02-26."
+  })
+}
+
+test "a lapse is no excuse if the next window came in time" {
+  with_server(() => {
+    office = office_with_one_visit()
+    _ = plant(office, "2027-02-10")
+    _ = upload(office, "home", [27, 28].map(number => reading("2027-02-{number}", "30", "30")))
+    wait(day * 3)
+    expect agenda(office) == ["north V4 2027-02-28 2027-03-04 due"]
+    wait(day)
+    expect why(office)
+      == "not_visited: No visit was recorded for the window of 2027-02-28 to 2027-03-04."
+  })
+}
+
+test "an observation withdraws a window before it can lapse" {
+  with_server(() => {
+    (office, ana) = (office_with_one_visit(), hire("ana", "agronomist"))
+    field = plant(office, "2027-02-09")
+    set_weather(office, "30")
+    wait(day)
+    seen = observe(ana, field, "V4", "2027-02-24")
+    expect seen.text_at("stages.1.visit.announced.0.withdrawn_on") == "2027-03-02"
+    expect seen.text_at("stages.1.visit.status") == "overdue"
+    wait(day)
+    expect why(office).starts_with("window_moved: On 2027-03-02, the window was withdrawn")
+  })
+}
+
+test "a withdrawal is only named in place of the weather if it took a day that was left" {
+  for (replaced, seen, is_weather) in [(8, 10, false), (8, 11, true), (8, 20, true), (6, 7, true)] {
+    given = explained([entered, (replaced, :weather, (2, 4)), (seen, :observation, (1, 3))])
+    expect given.reason == :window_moved and given.message.contains("weather") == is_weather
+  }
+}
+
+test "a window that weather returns to in time is the last chance, though it was announced first" {
+  moves: List<(Int, Cause, (Int, Int)?)> = [
+    entered,
+    (2, :weather, each((3, 5), (20, 24))),
+    (3, :weather, (10, 14)),
+  ]
+  expect explained(moves + [(10, :weather, (1, 2))]).reason == :window_moved
+  expect explained(moves + [(11, :weather, (1, 2))]).reason == :not_visited
+}
+
+test "a return to a window that's over leaves the excuse, whatever moves within the past" {
+  moves: List<(Int, Cause, (Int, Int)?)> = [
+    entered,
+    (8, :weather, each(none, some((3, 6)), some((20, 24)))),
+  ]
+  expect explained(moves + [(14, :weather, (10, 14))]).reason == :not_visited
+  expect explained(moves + [(15, :weather, (10, 14))]).reason == :window_moved
+  expect explained(moves + [(15, :weather, (10, 14)), (16, :weather, (1, 2))]).reason
+    == :window_moved
+}
+
+test "nobody is blamed over a window that lapsed before it closed" {
+  moves: List<(Int, Cause, (Int, Int)?)> = [
+    entered,
+    (2, :weather, (20, 24)),
+    (3, :weather, (10, 14)),
+  ]
+  expect explained(moves + [(11, :weather, (3, 6))]).message
+    == "No visit was recorded for the window of 2027-03-10 to 2027-03-14."
+}
+
+test "if one window lapsed and the other was withdrawn, there's none to be blamed over" {
+  var promised = Promise("ann")
+  for (on, first, last) in [(1, 10, 14), (2, 3, 7), (3, 10, 14)] {
+    promised.announce(Window { opens: march(first), closes: march(last) }, :weather, march(on))
+  }
+
+  promised.confirm(march(10))
+  promised.announce(Window { opens: march(2), closes: march(6) }, :observation, march(11))
+  expect explain(promised, march(12))?.reason == :window_moved
 }

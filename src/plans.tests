@@ -152,7 +152,7 @@ test "a visit whose old window lapses before it opens is missed at once, and lea
   with_server(() => {
     Firm { office, ana, fields, .. } = firm_with([9, 14])
     set_weather(office, "30")
-    expect ana.get(fields[1]).text_at("stages.1.visit.status") == "missed"
+    expect ana.get(fields[1]).text_at("stages.1.visit.missed.reason") == "window_moved"
     expect plan_of(ana) == "A on 01"
   })
 }

@@ -40,7 +40,9 @@ fn Announcement.covers(self, day: Date) -> Bool {
   @window.opens <= day <= @window.closes and day <= (@withdrawn_on else day)
 }
 
-fn Announcement.awaits(self, day: Date) -> Bool { @covers(day) and day <= (@lapses_after else day) }
+pub fn Announcement.awaits(self, day: Date) -> Bool {
+  @covers(day) and day <= (@lapses_after else day)
+}
 
 fn Announcement.is_same_but_for_lapse(self, other: Announcement) -> Bool {
   self == Announcement { ..other, lapses_after: @lapses_after }
@@ -68,12 +70,33 @@ fn Announcement.has_day_left(self, today: Date) -> Bool {
 pub data Visit { date: Date, recorded_by: Text }
 pub Visit is Json
 
+// A window that weather replaced so early that it lapses before it closes.
+pub data CutShort { window: Window, replaced_on: Date }
+
+fn cut_short_by_weather(window: Window?, on: Date) -> CutShort? {
+  replaced = try window
+  if time.days_between(on, replaced.closes) <= days_to_lapse { return none }
+  CutShort { window: replaced, replaced_on: on }
+}
+
+// If a withdrawal takes a day that lapsing had left, it's the withdrawal that cuts the window
+// short.
+fn after_withdrawal(cut_short: CutShort?, today: Date) -> CutShort? {
+  cut = try cut_short
+  last = calendar.days_after(cut.replaced_on, days_to_lapse)
+  if cut.window.opens <= last and today < last { none } else { cut }
+}
+
 // `window` is the latest forecast, or none if the season isn't warm enough to reach the stage.
 pub type Promise {
   pub readonly grower: Text,
   pub readonly window: Window? = none,
   pub readonly announcements: List<Announcement> = [],
   pub visits: List<Visit> = [],
+
+  // The last window that became current before it was over, if lapsing cut it short. The
+  // announcements can't tell that, since they don't say when weather returned to a window.
+  pub readonly cut_short: CutShort? = none,
 }
   // The window that replies show has been announced, and hasn't been withdrawn.
   claim if @window is some(shown) {
@@ -221,6 +244,14 @@ pub fn Promise.announce(edit self, window: Window?, cause: Cause, today: Date) {
     earlier
   })
 
+  if window is some(new) and today <= new.closes {
+    @cut_short = none
+  } else if cause.withdraws {
+    @cut_short = after_withdrawal(@cut_short, today)
+  } else if cut_short_by_weather(replaced, today) is some(cut) {
+    @cut_short = cut
+  }
+
   // A forecast often swings back to a window that wasn't withdrawn, which isn't listed again.
   moved = window else return
   if not @announcements.any(earlier => earlier.window == moved and earlier.withdrawn_on is none) {
@@ -235,6 +266,7 @@ pub fn Promise.confirm(edit self, today: Date) {
   claim not @has_other_windows()
 
   latest = @window
+  @cut_short = after_withdrawal(@cut_short, today)
   @announcements = @announcements.map(earlier => {
     if earlier.window == latest { return earlier }
     Announcement { ..earlier, withdrawn_on: earlier.withdrawn_on else today }
