@@ -103,7 +103,55 @@ pub type Promise {
     any announced in @announcements { announced.window == shown and announced.withdrawn_on is none }
   }
 
-pub Promise is store.Row, Equal
+  // The current window never lapses.
+  claim every announced in @announcements {
+    if announced.window == @window and announced.withdrawn_on is none {
+      announced.lapses_after is none
+    }
+  }
+
+pub Promise is Equal
+
+pub Promise is store.Row {
+  version = 2
+
+  // The day of each move wasn't saved, so all are taken as made with the latest announcement.
+  fn upgrade(take old: PromiseV1) -> Promise {
+    PromiseV1 { grower, window, announcements, visits } = take old
+    on = announcements.last()?.made_on else return Promise { grower, window, announcements, visits }
+    last_chance = announcements.last_where(
+      it => it.made_on <= it.window.closes and it.withdrawn_on is none
+    )?.window
+
+    came_in_time = window is some(current) and on <= current.closes
+    Promise {
+      grower,
+      window,
+      announcements: announcements.map(it => {
+        was_replaced = it.window != window and it.withdrawn_on is none
+        Announcement {
+          ..it,
+          lapses_after: if was_replaced { on.plus_days(days_to_lapse) } else { none },
+        }
+      }),
+      visits,
+      cut_short: if came_in_time { none } else { cut_short_by_weather(last_chance, on) },
+    }
+  }
+}
+
+// A promise as it was saved before windows lapsed.
+type PromiseV1 {
+  grower: Text,
+  window: Window? = none,
+  announcements: List<Announcement> = [],
+  visits: List<Visit> = [],
+}
+  claim if @window is some(shown) {
+    any announced in @announcements { announced.window == shown and announced.withdrawn_on is none }
+  }
+
+pub PromiseV1 is store.Row
 
 pub fn Promise.new(grower: Str) -> Promise {
   claim result.announcements.is_empty() and result.visits.is_empty()

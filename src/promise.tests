@@ -102,3 +102,39 @@ test "withdrawing a window that has lapsed doesn't bring a day back" {
   promise = promised().moved(days(1, 3), :weather, 7).moved(days(2, 4), :observation, 12)
   expect promise.status(day(12)) == :missed
 }
+
+// This promise as it would be read if it had been saved before windows lapsed.
+fn Promise.upgraded(self) -> Promise {
+  announcements = @announcements.map(it => Announcement { ..it, lapses_after: none })
+  Promise.upgrade(PromiseV1 { grower: @grower, window: @window, announcements, visits: @visits })
+}
+
+test "in older data, each replaced window lapses three days after the latest announcement" {
+  promise = promised()
+    .moved(days(11, 15), :observation, 2)
+    .moved(days(12, 16), :weather, 3)
+    .moved(days(13, 17), :weather, 5)
+  expect promise.upgraded().lapses() == [none, day(8), day(8), none]
+  expect promise.moved(days(11, 15), :weather, 9).upgraded().lapses()
+    == [none, none, day(8), day(8)]
+  expect promise.moved(none, :weather, 9).upgraded().lapses() == [none, day(8), day(8), day(8)]
+}
+
+test "older data whose moves were all on one day reads as if it had been saved now" {
+  (on, windows) = (each(6, 10, 11, 15), [days(1, 3), days(8, 10), days(10, 14), days(20, 24)])
+  promise = promised()
+    .visited(5)
+    .moved(windows[each(0, 1, 3)], each(:weather, :observation), on)
+    .moved(windows[each(0..4)], each(:weather, :observation), on)
+
+  // The exception is that a window that's already withdrawn isn't taken to have lapsed.
+  announcements = promise.announcements.map(it => {
+    if it.withdrawn_on is none { it } else { Announcement { ..it, lapses_after: none } }
+  })
+
+  has_lapsed =
+    announcements.any(it => it.window == promise.cut_short?.window and it.lapses_after is not none)
+  cut_short = if has_lapsed { promise.cut_short } else { none }
+  expect promise.upgraded() == Promise { ..promise, announcements, cut_short }
+  expect Promise("ann").upgraded() == Promise("ann")
+}

@@ -1,9 +1,10 @@
 import tasks
-import server/scenarios { TestClient, day, power_loss, start, wait }
+import server/scenarios { TestClient, day, power_loss, start, wait, write_file }
+import ./main
 import ./scene {
-  agenda, hire, maize, office_with_one_visit, observe, paged_agenda, plant, reading, station_at,
-  upload, set_weather, sign_up, stocked_office, upload_ten_days, visit, wait_for_forecasts,
-  with_server,
+  admin, agenda, hire, maize, office_with_one_visit, observe, paged_agenda, plant, reading,
+  station_at, upload, set_weather, sign_up, stocked_office, upload_ten_days, visit,
+  wait_for_forecasts, with_server,
 }
 
 with scenarios
@@ -238,5 +239,26 @@ test "whatever fails, a visit that races with corrected weather is kept, once an
     shown = office.get(field)
     expect shown.text_at("stages.1.visit.status") == "on_time"
     expect shown.int_at("stages.1.visit.made.size") == 1
+  })
+}
+
+// The store that the last release without lapsing left after a scene. On March 1, it had A planted
+// on February 9, and then `set_weather(office, "30")`.
+const before_lapsing = embed "../test/before_lapsing/"
+
+test "a window that was replaced in older data lapses without another upload" {
+  scenarios.run(main.main, autostart: false, () => {
+    for (name, bytes) in before_lapsing { write_file("data/{name}", bytes) }
+    wait(day)
+    start([])
+    office = admin()
+    expect office.get("/visits").text_at("items.0.visit.announced.0.lapses_after") == "2027-03-04"
+
+    wait(day * 2)
+    expect agenda(office) == ["A V4 2027-02-24 2027-02-26 overdue"]
+    wait(day)
+    expect agenda(office).is_empty()
+    expect office.get("/visits?show=missed").text_at("items.0.visit.missed.reason")
+      == "window_moved"
   })
 }
