@@ -224,3 +224,26 @@ test "if one window lapsed and the other was withdrawn, there's none to be blame
   promised.announce(Window { opens: march(2), closes: march(6) }, :observation, march(11))
   expect explain(promised, march(12))?.reason == :window_moved
 }
+
+type Gap = Int where 0 <= it <= 5
+type Opening = Int where 0 <= it <= 6
+
+// Each move comes some days after the last, and is to one of six windows or out of reach.
+test "weather excuses a miss just if the last timely window lapsed early" (
+  steps: [(Gap, Opening); 5],
+) {
+  var moves: List<(Int, Cause, (Int, Int)?)> = [entered], on = 1
+  for (gap, opening) in steps {
+    on += gap
+    window = if opening == 0 { none } else { some((3 * opening - 2, 3 * opening + 2)) }
+    if window == moves[moves.size - 1].2 { continue }
+    moves.push((on, :weather, window))
+    if window is none { continue }
+
+    at = moves.find_last_where(it => it.2 is some((_, closes)) and it.0 <= closes)
+      else panic("the first came in time")
+    lapsed_early =
+      moves.get(at + 1) is some(next) and moves[at].2 is some((_, last)) and next.0 + 3 < last
+    expect explained(moves).reason == if lapsed_early { :window_moved } else { :not_visited }
+  }
+}

@@ -281,6 +281,40 @@ pub fn Promise.announce(edit self, window: Window?, cause: Cause, today: Date) {
     }
   }
 
+  // Weather gives the window that it replaces three more days, and frees the one that it returns
+  // to. Nothing else changes when a window lapses.
+  claim every at, earlier in old @announcements {
+    if window == old @window
+        or cause is :observation | :field_corrected | :variety_corrected
+        or earlier.withdrawn_on is not none {
+      @announcements[at].lapses_after == earlier.lapses_after
+    } else if earlier.window == old @window {
+      @announcements[at].lapses_after is some(last) and last.day_number() == today.day_number() + 3
+    } else if earlier.window == window {
+      @announcements[at].lapses_after is none
+    } else {
+      @announcements[at].lapses_after == earlier.lapses_after
+    }
+  }
+
+  // Weather never calls off a trip that's arranged for the next three days.
+  claim every day: Date {
+    if cause is :weather
+        and (old self).is_live(day)
+        and day.day_number() <= today.day_number() + 3 {
+      @is_live(day)
+    }
+  }
+
+  // Every day of the new window is live, and no other that had lapsed comes back.
+  claim every day: Date {
+    if window is some(new) and new.opens <= day <= new.closes {
+      @is_live(day)
+    } else {
+      (old self).is_live(day) or not @is_live(day)
+    }
+  }
+
   if window == @window { return }
   replaced = replace(edit @window, window)
   lapses_after = calendar.days_after(today, days_to_lapse)
@@ -312,6 +346,9 @@ pub fn Promise.confirm(edit self, today: Date) {
   claim @window == old @window and @visits == old @visits and @grower == old @grower
   claim @keeps_record_of(old self, today)
   claim not @has_other_windows()
+  claim every at, earlier in old @announcements {
+    @announcements[at].lapses_after == earlier.lapses_after
+  }
 
   latest = @window
   @cut_short = after_withdrawal(@cut_short, today)
