@@ -79,11 +79,18 @@ estimated from a `nearby_station`, or else a `seasonal_average`, as future days 
 on the day that the stage's `warmth` is reached, and closes on the day that `visit_span` more is.
 
 A visit's `status` is `upcoming`, `due`, `on_time` or `missed`. It's `overdue` if its window has
-closed but one that was `announced` earlier still counts, and `out_of_reach` if the crop won't get
+closed but one that was `announced` earlier has a day left, and `out_of_reach` if the crop won't get
 that warm. A missed one has a sentence, the `window` that it speaks of, and a reason: `not_visited`,
 `visited_early`, `visited_late`, `window_moved` or `announced_too_late`. After the office changes
 anything, replies have `is_updating` until every field is forecast again, which takes about 2
 seconds for 5,000 typical ones.
+
+When weather moves a window or puts it out of reach, the old one lasts three more days, through the
+`lapses_after` in its entry. Its later days don't keep the visit overdue, rank it or go in a plan,
+but **a visit that's made on one is still on time.** A window that weather returns to loses its
+`lapses_after`. If lapsing cut short the last window that became current before it was over, a miss
+is `window_moved`, and its sentence names the weather. Older data's replaced windows lapse three
+days after their stage's latest announcement. An earlier release can't open the data afterwards.
 
 Undoing a mistaken observation or correction doesn't take back an on-time visit or an excuse. If the
 mistake put a late visit inside a window, that visit stays `on_time`, and a `not_visited` can stay
@@ -99,7 +106,7 @@ today that the member recorded, on any field, takes one from today's, down to 0.
 
 A plan has the upcoming, due and overdue visits of the member's fields, and each takes one place. An
 upcoming or due one can use the days of its current window, from today on. An overdue one can use
-the unbroken run of days that still count, beginning today. Each of the `days` in turn takes the
+the unbroken run of days that it has left, beginning today. Each of the `days` in turn takes the
 `visits` whose last usable day is soonest, up to its room. `unplaced` has those that got no day and
 can use none after the plan ends. Ties, and `unplaced`, keep the pending list's order.
 
@@ -117,9 +124,9 @@ and it's only tested that routes give that the right rows, caller and date, and 
 - Proved: a visit is on time exactly if its day is in an announced window that wasn't withdrawn
   before that day. While a field exists, no route or sweep forgets one of its windows or takes back
   a day up to today, so that also holds for a visit that's recorded later.
-- Proved: moving a window for weather takes back no day at all. Moving it for an observation or a
-  correction leaves only the new one from the next day on, unless the clock was set back. Pending
-  weather is applied to a field before either of those.
+- Proved: moving a window for weather takes back no day on which a visit is on time, even once it
+  lapses. Moving it for an observation or a correction leaves only the new one from the next day on,
+  unless the clock was set back. Pending weather is applied to a field before either of those.
 - Checked at each save: a window is only withdrawn along with a change to its field's observations,
   place, planting date or variety.
 - Only tested: that a visit is accepted when it's recorded late.
@@ -146,15 +153,16 @@ and it's only tested that routes give that the right rows, caller and date, and 
   marks may be from before the office's change.
 
 **5. The soonest to close is first, and a missed one says why.**
-- Proved: a stage that has a window is missed exactly if no visit was on time and no day is left on
-  which one could be. It then has a reason that's true of its windows and visits. Nobody is blamed
-  for not coming, or for coming early or late, except over a window that was announced before it was
-  over and counted until it closed.
+- Proved: a stage that has a window is missed exactly if no visit was on time and no day is left,
+  other than those after a window lapses or was withdrawn. It then has a reason that's true of its
+  windows and visits, or is `window_moved` if lapsing is on record as having cut it short. Nobody is
+  blamed for not coming, or for coming early or late, except over a window that was announced before
+  it was over, and whose entry shows no withdrawal or lapse before it closed.
 - Proved: the day that a pending visit is ranked by is its window's last, or if it's overdue, the
-  last on which it can be on time. That's never before today.
-- Only tested: which of several true reasons is given, and its sentence. So are the lists' order,
-  paging and which list a visit is in, by examples and against a plain model, and that old missed
-  visits don't slow a page.
+  last that it has left. That's never before today.
+- Only tested: recording that lapsing cut a window short, which of several true reasons is given,
+  and its sentence. So are the lists' order, paging and which list a visit is in, by examples and
+  against a plain model, and that old missed visits don't slow a page.
 
 **6. Other growers can't see or change a field.**
 - Proved: no route lets a grower change or remove what another has entered. Asking for a field or
@@ -200,6 +208,16 @@ and it's only tested that routes give that the right rows, caller and date, and 
   removed field's assignment goes with it, and no field is assigned to a grower or left with one.
 - Only tested: the lists' `?agronomist=`, the names shown, who may read a calendar or a plan, and
   that assigning changes nothing else.
+
+**13. No visit is overdue for, or planned on, a day that has lapsed.**
+- Proved: an overdue visit has a day from today on in a window that neither lapses nor was withdrawn
+  before it. The day that ranks it is such a day, and so is every day that a plan may use.
+- Proved: weather makes the window that it replaces lapse exactly three days later. Nothing but a
+  return to that window changes that, and no move brings back a day outside the new window.
+- Only tested: when the windows in older data lapse.
+
+**14. The current window never lapses.**
+- Proved: its entry has no `lapses_after`, whatever route or sweep has run, and in older data too.
 
 Each save also checks that only the office supplies varieties and weather or removes a visit, that a
 grower has at most 5,000 fields, and that a correction counts just if a grower or an agronomist

@@ -198,7 +198,7 @@ pub fn Promise.is_kept(self) -> Bool {
   @visits.any(visit => @covers(visit.date))
 }
 
-// Whether any window but the latest still stands.
+// Whether any window but the latest hasn't been withdrawn.
 pub fn Promise.has_other_windows(self) -> Bool {
   @announcements.any(announced => announced.window != @window and announced.withdrawn_on is none)
 }
