@@ -117,8 +117,9 @@ takes about 15 ms, and one with 200,000 unplaced visits takes a second and 500 M
 ## What is proved, and what isn't
 
 The rules are numbered as in NOTES.md. The proofs cover calls that return, and trust the server's
-library and its store. Unless one says "no route", it's about the function that decides the matter,
-and it's only tested that routes give that the right rows, caller and date, and send its answer.
+library and its store. A proof that says "no route" covers the whole server. The others cover the
+function that makes the decision. That routes give it the right data, caller and date, and send its
+answer, is only tested.
 
 **1. A visit within an announced window stays on time.**
 - Proved: a visit is on time exactly if its day is in an announced window that wasn't withdrawn
@@ -154,15 +155,18 @@ and it's only tested that routes give that the right rows, caller and date, and 
 
 **5. The soonest to close is first, and a missed one says why.**
 - Proved: a stage that has a window is missed exactly if no visit was on time and no day is left,
-  other than those after a window lapses or was withdrawn. It then has a reason that's true of its
-  windows and visits, or is `window_moved` if lapsing is on record as having cut it short. Nobody is
-  blamed for not coming, or for coming early or late, except over a window that was announced before
-  it was over, and whose entry shows no withdrawal or lapse before it closed.
+  other than those after a window lapses or was withdrawn. Every miss has a reason.
+- Proved: `not_visited`, `visited_early` and `visited_late` agree with the recorded visits. Each names
+  a window that was announced before it was over, and whose entry now shows no withdrawal or lapse
+  before it closed. `announced_too_late` means that every window was over when it was announced.
+- **Not proved: that the reason is the right one.** `window_moved` can be given though the current
+  window ran its course, and someone can be blamed over an old window though the current one was cut
+  short. [REVIEWS.md](REVIEWS.md) has cases of both.
 - Proved: the day that a pending visit is ranked by is its window's last, or if it's overdue, the
   last that it has left. That's never before today.
-- Only tested: recording that lapsing cut a window short, which of several true reasons is given,
-  and its sentence. So are the lists' order, paging and which list a visit is in, by examples and
-  against a plain model, and that old missed visits don't slow a page.
+- Only tested: when a miss is put down to the weather, and each reason's sentence. So are the lists'
+  order, paging and which list a visit is in, by examples and against a plain model, and that old
+  missed visits don't slow a page.
 
 **6. Other growers can't see or change a field.**
 - Proved: no route lets a grower change or remove what another has entered. Asking for a field or
@@ -181,7 +185,8 @@ and it's only tested that routes give that the right rows, caller and date, and 
 **8. Only the office removes a window that has run out.**
 - Proved: no route lets anyone but the office or an admin remove such a window, or a field that has
   an observed stage. Whenever a visit is missed as `not_visited`, `visited_early` or `visited_late`,
-  it has such a window. A correction leaves it with one, unless the clock was set back.
+  it has such a window. A correction leaves it with one, unless the clock was set back. A miss with
+  another reason may have none, and then its grower may still be able to remove the field.
 - Only tested: which refusal is given, and that other fields can still be removed.
 
 **9. A visit on its planned day is on time.**
@@ -200,7 +205,9 @@ and it's only tested that routes give that the right rows, caller and date, and 
 **11. No other choice fits more visits.**
 - Proved: of all the ways to give the visits that were found one usable day each, or none, within
   each day's room, none places more than the plan does. A visit only misses out on a usable day for
-  an earlier one, or because that day is full of visits that go before it.
+  an earlier one, or because that day is full of visits that are at least as urgent.
+- An overdue visit whose days left begin after today has no usable day, so it's unplaced even if
+  those days have room.
 
 **12. The office assigns fields, and a calendar is its member's.**
 - Proved: no route lets anyone but its member, the office or an admin change a calendar.
