@@ -67,3 +67,45 @@ These follow NOTES.md or the server's library, but could hurt a user. I saw each
 - **A miss leaves the missed list if its stage goes out of reach,** as when V4 is corrected to 9000.
 - **A store that's cut short after a kill still opens.** With half of its log gone, it served 42 of
   100 fields, and only logged an incomplete last line. After a clean stop, it refuses to start.
+
+## 2027-01-08, at 2af58f5: one more bug
+
+The code is the same, so the four bugs above still stand. On the built server, I compared daily
+warmth, stage dates, windows and estimate marks with a model of my own, over 3,600 random steps
+among 16 stations, with kills between them. None differed. I ran 111 days of uploads over 2,000
+fields, and 600 stations with three years of readings over 5,000. I also tried one change of the
+office's during another's sweep, the edges of temperatures, codes and seasons, roles and logouts,
+paging very large fields, and a data folder that was linked, shared or replaced while in use. On the
+simulated clock, I tried midnight in Brasília and a login's 30 days. I didn't set the clock back.
+
+### 5. Weather that comes just after a variety's correction turns an on-time visit into a miss
+- **Input:** with the maize and the station above, enter 100 fields on March 1, all planted on
+  February 10 (March 2 to 6). Correct the maize's cap from 30 to 34, which moves no window, since no
+  day is above 25 °C. Without waiting for `is_updating` to end, upload a low of 22 and a high of
+  34 °C for February 24 to 28. On March 3, record a visit to each field for that day.
+- **Right:** `on_time`, as all 100 are if the office waits between its two calls. Only the weather
+  moved the window, and SPEC.md and rule 1 say that weather never makes such a visit a miss. By
+  NOTES.md, a correction withdraws a window only if it moves it.
+- **Seen:** on the simulated clock, all 100 are missed: `visited_late`, "The visit on 2027-03-03 was
+  1 day after the window of 2027-02-27 to 2027-03-02." March 2 to 6 has `withdrawn_on` March 1, and
+  the current window's cause is `variety_corrected`. `announced` also has February 28 to March 3,
+  which the office's data never gave at any moment.
+- **How often:** on the built server, with the two calls back to back, 80 to 100 of the 100 windows
+  were withdrawn in each of five tries, so identical fields can be judged differently. With a pause
+  of 0.3 seconds, none of 5,000 was. With a kill and a restart between the calls, 4,380 of 5,000 were.
+
+### For the owner to decide
+These follow NOTES.md or the server's library, but could hurt a user. I saw each of them.
+- **An admin can never be shut out, and no password can be changed.** Making an admin a grower gets
+  403 `outranked`, from another admin or from themselves. A new `ADMIN_PASSWORD` is ignored, and the
+  old one still logs in. So an admin who leaves, or whose password leaks, keeps every field.
+- **A stranger can join under a name that looks like a member's.** Beside `ana`, `аna` with a
+  Cyrillic first letter was accepted. The office knows whom it approves or promotes only by name.
+- **Tuning a variety rewrites past seasons.** Plant on February 5, and visit on March 2, which is
+  `visited_late`. Widen V4's span to 60 in September. That visit is now `on_time`.
+- **A mistyped station can't be removed.** Saving `home` again as `Home` adds a second one, which
+  wins the tie, so `home`'s readings are then marked as estimates. `DELETE` gets 405.
+- **A field whose place has lost its minus signs is accepted,** though it's 12,000 km from the only
+  station.
+- **The limit of 5,000 fields holds for the office too,** and past seasons count. An admin who had
+  entered that many got 409, "You have too many fields."
