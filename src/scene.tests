@@ -50,6 +50,7 @@ pub fn hire(name: Str, role: Str) -> TestClient {
 }
 
 pub const maize: Str = `{"growing_range":{"base":10,"cap":30},"stages":[{"code":"VE","warmth":50},{"code":"V4","warmth":200,"visit_span":40},{"code":"R1","warmth":600,"visit_span":60}]}`
+pub const short_maize: Text = maize.replace(`,{"code":"R1","warmth":600,"visit_span":60}`, "")
 
 // Every place in the scenes is on one meridian, where a degree is 111 km.
 pub fn place_at(latitude: Str) -> Text { `{"latitude":` + latitude + `,"longitude":-55}` }
@@ -71,8 +72,7 @@ pub fn stocked_office() -> TestClient {
 // The same, but V4 is the only stage that has a visit.
 pub fn office_with_one_visit() -> TestClient {
   office = admin()
-  short = maize.replace(`,{"code":"R1","warmth":600,"visit_span":60}`, "")
-  expect office.put("/varieties/maize", short).status() == 200
+  expect office.put("/varieties/maize", short_maize).status() == 200
   expect office.put("/stations/home", station_at("-12")).status() == 200
   office
 }

@@ -1,9 +1,9 @@
 import json
-import server/scenarios { TestClient, day, set_disk_fault, wait }
+import server/scenarios { TestClient, day, kill, set_disk_fault, start, wait }
 import ./promise { Announcement }
 import ./scene {
   agenda, maize, office_with_one_visit, reading, upload, plant, set_weather, sign_up, station_at,
-  stocked_office, upload_ten_days, wait_for_forecasts, with_server,
+  short_maize, stocked_office, upload_ten_days, visit, wait_for_forecasts, with_server,
 }
 
 with scenarios
@@ -99,5 +99,64 @@ test "each replaced window has its own day to lapse, which it loses if weather r
     expect agenda(office) == ["north V4 2027-03-12 2027-03-16 due"]
     wait(day)
     expect office.get(field).text_at("stages.1.visit.missed.reason") == "not_visited"
+  })
+}
+
+// A line for each window that was announced for V4. Every field has to have the same ones.
+fn announced_for_all(office: TestClient) -> List<Text> {
+  lists = json.parse(office.get("/fields?limit=100").body)
+    .at("items")
+    .items()
+    .map(
+      field => field.at("stages").item(1).at("visit").at("announced").decode<List<Announcement>>()
+    )
+  expect lists.size == 100 and lists.all(list => list == lists[0])
+  lists[0].map(it => {
+    var line = "{it.window.opens} {it.window.closes} {it.cause.name}"
+    if it.lapses_after is some(last) { line.add(", lapses after {last}") }
+    if it.withdrawn_on is some(on) { line.add(", withdrawn on {on}") }
+    line
+  })
+}
+
+test "weather straight after a correction that moved nothing withdraws no window" {
+  crashes = each(false, true)
+  with_server(() => {
+    office = office_with_one_visit()
+    fields = List.filled_by(100, _ => plant(office, "2027-02-10"))
+    expect office.put("/varieties/maize", short_maize.replace("30", "34")).status() == 200
+    if crashes {
+      kill()
+      start([])
+    }
+
+    hot = List.filled_by(5, at => reading("2027-02-{24 + at}", "22", "34"))
+    expect upload(office, "home", hot).status() == 204
+    wait_for_forecasts(office)
+    expect announced_for_all(office) == [
+      "2027-03-02 2027-03-06 field_entered, lapses after 2027-03-04",
+      "2027-02-27 2027-03-02 weather",
+    ]
+
+    wait(day * 2)
+    expect visit(office, fields[0], "V4", "2027-03-03").text_at("visit.status") == "on_time"
+  })
+}
+
+test "a correction's own window is announced before the weather that came straight after it" {
+  with_server(() => {
+    office = office_with_one_visit()
+    fields = List.filled_by(100, _ => plant(office, "2027-02-10"))
+    expect office.put("/varieties/maize", short_maize.replace("200", "220")).status() == 200
+    expect upload(office, "home", [reading("2027-02-28", "30", "30")]).status() == 204
+    wait_for_forecasts(office)
+    expect announced_for_all(office) == [
+      "2027-03-02 2027-03-06 field_entered, withdrawn on 2027-03-01",
+      "2027-03-04 2027-03-08 variety_corrected, lapses after 2027-03-04",
+      "2027-03-03 2027-03-07 weather",
+    ]
+
+    wait(day * 7)
+    expect visit(office, fields[0], "V4", "2027-03-08").text_at("visit.status") == "on_time"
   })
 }
