@@ -2,8 +2,8 @@ import json
 import server/scenarios { TestClient, day, kill, set_disk_fault, start, wait }
 import ./promise { Announcement }
 import ./scene {
-  agenda, maize, office_with_one_visit, reading, upload, plant, set_weather, sign_up, station_at,
-  short_maize, stocked_office, upload_ten_days, visit, wait_for_forecasts, with_server,
+  agenda, maize, observe, office_with_one_visit, reading, upload, plant, set_weather, sign_up,
+  station_at, short_maize, stocked_office, upload_ten_days, visit, wait_for_forecasts, with_server,
 }
 
 with scenarios
@@ -159,4 +159,69 @@ test "a correction's own window is announced before the weather that came straig
     wait(day * 7)
     expect visit(office, fields[0], "V4", "2027-03-08").text_at("visit.status") == "on_time"
   })
+}
+
+type Level = Int where 0 <= it <= 3
+type Weather = upload(Level) | remove_reading | save_station(Level)
+type Meanwhile = nothing | crash | observation | replanting
+
+// The office corrects the variety, and then changes the weather.
+data Round { base: Level, warmth: Level, meanwhile: Meanwhile, weather: Weather }
+
+// Returns each field's stages. Between rounds nobody waits, but within one a patient office does.
+fn stages_after(office: TestClient, rounds: [Round], is_patient: Bool) -> List<Text> {
+  _ = office.put("/varieties/maize", short_maize)
+  _ = office.put("/stations/home", station_at("-12"))
+  set_weather(office, "30")
+  fields = List.filled_by(batch_size * 2 + 1, _ => plant(office, "2027-02-12"))
+  for at, round in rounds {
+    corrected =
+      short_maize.replace("10", "{10 - round.base}").replace("200", "{200 + 20 * round.warmth}")
+    expect office.put("/varieties/maize", corrected).status() == 200
+    if is_patient { wait_for_forecasts(office) }
+    match round.meanwhile {
+      :nothing => {}
+      :crash => {
+        kill()
+        start([])
+      }
+      :observation => expect observe(office, fields[0], "VE", "2027-02-{16 + at}").status() == 200
+      :replanting => expect office.patch(fields[0], `{"planted_on":"2027-02-10"}`).status() == 200
+    }
+
+    reply = match round.weather {
+      :upload(level) => upload_ten_days(office, "{18 + 3 * level}")
+      :remove_reading => office.delete("/stations/home/readings/2027-02-{20 + at}")
+      :save_station(level) =>
+        office.put("/stations/home", station_at("-12").replace("15", "{16 + 3 * level}"))
+    }
+
+    expect reply.status() == if round.weather is :save_station(_) { 200 } else { 204 }
+  }
+
+  wait_for_forecasts(office)
+  stages = fields.map(field => office.get(field).json_at("stages"))
+  for field in fields { expect office.delete(field).status() == 204 }
+  stages
+}
+
+fn compare_with_waiting(rounds: [Round]) {
+  with_server(() => {
+    office = office_with_one_visit()
+    expect stages_after(office, rounds, is_patient: false)
+      == stages_after(office, rounds, is_patient: true)
+  })
+}
+
+test "however soon weather follows a correction, it's as if the office had waited" (
+  rounds: [Round; 2],
+) {
+  set_time_limit(120s)
+  compare_with_waiting(rounds)
+}
+
+test "that holds for each kind of weather" {
+  set_time_limit(120s)
+  weather: Weather = each(:upload(3), :remove_reading, :save_station(3))
+  compare_with_waiting([Round { base: 0, warmth: 1, meanwhile: each(:nothing, :crash), weather }])
 }
