@@ -25,6 +25,7 @@
 13. No visit stays overdue for, or is planned on, a day that comes after every window holding that
     day lapses.
 14. The current window never lapses.
+15. Weather never withdraws a window, however soon it follows another change.
 
 ## Other rules
 - Dates are days in Brasília. A window includes its first and last days.
@@ -50,6 +51,8 @@
 - An observation or a correction withdraws a stage's earlier windows only if it moves that stage's
   window or is the observation of that stage, and only from the next day. A change to a station
   counts as weather.
+- Weather that follows a planted variety's correction leaves every field as if the office had waited
+  for `is_updating` to end between them. A sweep in older data is taken to hold such a correction.
 - A visit is recorded for one stage, at most once a day. It also becomes on time if a window that's
   announced later includes it.
 - Undoing a mistaken observation or correction doesn't take back an on-time visit or an excuse.

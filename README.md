@@ -85,6 +85,10 @@ that warm. A missed one has a sentence, the `window` that it speaks of, and a re
 anything, replies have `is_updating` until every field is forecast again, which takes about 2
 seconds for 5,000 typical ones.
 
+After a planted variety is corrected, a call that uploads or removes readings, or saves a station,
+waits for `is_updating` to end before it's saved. If that takes over ten minutes, or the server
+stops first, it gets 503 `still_correcting`, and nothing is saved.
+
 When weather moves a window or puts it out of reach, the old one lasts three more days, through the
 `lapses_after` in its entry. Its later days don't keep the visit overdue, rank it or go in a plan,
 but **a visit that's made on one is still on time.** A window that weather returns to loses its

@@ -59,8 +59,14 @@ pub PromiseIndexes is store.Indexes<(Text, Text), Promise> {
 
 // A pass over every field, newest first, that brings its forecast up to date with the office's
 // data. `last_done` is a field's id, and `must_repeat` is set if that data changed after the pass
-// began.
-pub data Sweep { due: Moment, last_done: Text? = none, must_repeat: Bool = false }
+// began. `has_correction` is set if a planted variety changed, as it may have in older data.
+pub data Sweep {
+  due: Moment,
+  last_done: Text? = none,
+  must_repeat: Bool = false,
+  has_correction: Bool = true,
+}
+
 pub data SweepIndexes { due: store.Due }
 
 pub SweepIndexes is store.Indexes<Text, Sweep> {
@@ -110,6 +116,9 @@ pub fn read_with_members<T: Copy + Owned>(
 
 pub fn State.is_updating(self) -> Bool { @sweeps.size() > 0 }
 
+// Whether a variety's correction may have yet to reach a field.
+pub fn State.is_correcting(self) -> Bool { @sweeps.get("all")?.has_correction == true }
+
 pub fn State.grower_of(self, field_id: Str) -> Text {
   @fields.read(field_id, stored => stored.owner) else panic("the caller has found this field")
 }
@@ -144,10 +153,20 @@ fn season_from(
   around.season(field.planted_on)
 }
 
+fn State.has_same_weather(self, before: State) -> Bool {
+  @stations.all_changes(before.stations, (_, was, now) => was == now)
+    and @readings.all_changes(before.readings, (_, was, now) => was == now)
+}
+
 fn State.has_same_office_data(self, before: State) -> Bool {
   @varieties.all_changes(before.varieties, (_, was, now) => was == now)
-    and @stations.all_changes(before.stations, (_, was, now) => was == now)
-    and @readings.all_changes(before.readings, (_, was, now) => was == now)
+    and @has_same_weather(before)
+}
+
+fn State.has_same_planted_varieties(self, before: State) -> Bool {
+  @varieties.all_changes(before.varieties, (code, was, now) => {
+    was == now or @fields.count_by(it => it.variety, code) == 0
+  })
 }
 
 fn works_for_firm(people: Members, id: Str) -> Bool {
@@ -176,7 +195,13 @@ pub State is saved_state.Stored {
   fn add_to_change(before: State, edit after: State, edit tx: Tx) {
     if after.has_same_office_data(before) { return }
     last_done = after.sweeps.get("all")?.last_done
-    after.sweeps.put("all", Sweep { due: tx.now, last_done, must_repeat: last_done is not none })
+    has_correction = after.is_correcting() or not after.has_same_planted_varieties(before)
+    after.sweeps.put("all", Sweep {
+      due: tx.now,
+      last_done,
+      must_repeat: last_done is not none,
+      has_correction,
+    })
   }
 
   fn rules(before: State, after: State, edit tx: Tx) {
@@ -196,6 +221,10 @@ pub State is saved_state.Stored {
 
     by_office = tx.role >= Role.office.rank or after.has_same_office_data(before)
     tx.guard_rule("only the office supplies varieties and weather", by_office)
+
+    // A field takes pending weather before a correction, so that has to be the order they came in.
+    in_order = not after.is_correcting() or after.has_same_weather(before)
+    tx.guard_rule("weather waits until a correction has reached every field", in_order)
 
     approved_by_office = tx.role >= Role.office.rank
       or approvals.all_changes(before.approvals, (_, was, now) => was == now)

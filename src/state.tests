@@ -159,6 +159,19 @@ test "a window is only withdrawn along with a change to how its field grows" {
   }
 }
 
+test "weather isn't saved along with a planted variety's correction, or while that spreads" {
+  (is_planted, is_spreading) = (each(false, true), each(false, true))
+  broken = broken_rule("chief", :admin, state => {
+    corrected = Variety { ..maize(), growing_range: GrowingRange { base: 8, cap: 30 } }
+    state.varieties.put(if is_planted { "maize" } else { "other" }, corrected)
+    state.sweeps.put("all", Sweep { due: day.start_of_day(), has_correction: is_spreading })
+    state.readings.put(("home", day), Temperatures { low: 15, high: 25 })
+  })
+
+  rule = "weather waits until a correction has reached every field"
+  expect broken == if is_planted or is_spreading { some(rule) } else { none }
+}
+
 test "an observation can't be saved while an older forecast of its stage stands" {
   for closes in [day, calendar.days_after(day, 1)] {
     broken = broken_rule("ana", :agronomist, state => {

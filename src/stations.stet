@@ -8,17 +8,21 @@ import ./code { Code }
 import ./paging { Listing, Wanted }
 import ./place { Place }
 import ./state { database }
+import ./sweep
 import ./warmth { Celsius, Temperatures }
 import ./weather { Station }
 
 pub fn add_routes(edit router: http.Router<Text>) {
   router.read("GET /stations", list)
-
-  // allow(mass-assignment): the office sets the whole of a station.
-  router.write("PUT /stations/:code", save)
   router.read("GET /stations/:code/readings", list_readings)
-  router.write("POST /stations/:code/readings", save_readings)
-  router.write("DELETE /stations/:code/readings/:date", remove_reading)
+
+  // These may wait for a sweep, which can take over the usual 30 seconds with the costliest fields.
+  router.with(http.Options { time_limit: 10m }, group => {
+    // allow(mass-assignment): the office sets the whole of a station.
+    group.write("PUT /stations/:code", save)
+    group.write("POST /stations/:code/readings", save_readings)
+    group.write("DELETE /stations/:code/readings/:date", remove_reading)
+  })
 }
 
 data StationView is Json { code: Text, place: Place, monthly_averages: List<Temperatures> }
@@ -35,7 +39,7 @@ fn list(_: SignedIn<Text>, request: Request, wanted: Wanted) -> Listing<StationV
 }
 
 fn save(caller: Staff<Text>, request: Request, code: Code, station: Station) -> Response {
-  database.write(request, caller, (state, _) => {
+  sweep.write_weather(request, caller, (state, _) => {
     state.stations.put(code, station)
     http.json_of(200, view(code, station))
   })
@@ -66,7 +70,7 @@ data Upload is Json { readings: List<Reading> }
 fn save_readings(caller: Staff<Text>, request: Request, code: Code, upload: Upload) -> Response {
   dates = Set.of(upload.readings.map(reading => reading.date))
   error.check(dates.size == upload.readings.size, "A date is given twice.", code: "repeated_date")
-  database.write(request, caller, (state, tx) => {
+  sweep.write_weather(request, caller, (state, tx) => {
     if not state.stations.has(code) { fail error.not_found() }
     today = calendar.date_at(tx.now)
     for Reading { date, low, high } in upload.readings {
@@ -79,7 +83,7 @@ fn save_readings(caller: Staff<Text>, request: Request, code: Code, upload: Uplo
 }
 
 fn remove_reading(caller: Staff<Text>, request: Request, code: Code, date: GivenDate) -> Response {
-  database.write(request, caller, (state, _) => {
+  sweep.write_weather(request, caller, (state, _) => {
     if not state.readings.has((code, date)) { fail error.not_found() }
     state.readings.remove((code, date))
     http.empty(204)

@@ -1,5 +1,7 @@
 // Brings every field's forecast up to date after the office changes its data. It saves its place
 // with each batch, so other writers get their turns, and a restart goes on from there.
+import error
+import server/http { Request, Response, Staff }
 import server/jobs
 import server/private_rows
 import server/saved_state { Tx }
@@ -11,6 +13,35 @@ const batch_size = 20
 
 pub fn run() {
   jobs.when_due(database, state => state.sweeps.times(it => it.due), step)
+}
+
+// Makes a route's change to the weather, once any correction to a variety has reached every field.
+// It's tried first, so that a refusal or a repeated request doesn't have to wait.
+pub fn write_weather(
+  request: Request,
+  caller: Staff<Text>,
+  change: saved_state.Edit<State, Response>,
+) -> Response {
+  loop {
+    return database.write(request, caller, (state, tx) => {
+      response = change(edit state, edit tx)
+      if not state.is_correcting() { return response }
+      tx.rollback()  // so that this request may write again
+      fail error.unavailable("A variety's correction is still under way.", code: "still_correcting")
+    }) catch e {
+      if e.client_code() == "still_correcting" and wait_for_correction() { continue }
+      fail e
+    }
+  }
+}
+
+// Returns false if the request's time runs out first, or the server is stopping.
+fn wait_for_correction() -> Bool {
+  loop {
+    news = database.watch(state => not state.is_correcting())
+    if not news.key.wait_until(test: () => news.is_due()) { return false }
+    if not database.state().is_correcting() { return true }
+  }
 }
 
 fn step(edit state: State, edit tx: Tx, key: Str) {
@@ -52,7 +83,7 @@ fn step(edit state: State, edit tx: Tx, key: Str) {
   if batch.size == batch_size {
     state.sweeps.put(key, Sweep { ..sweep, due, last_done: batch[batch_size - 1].0 })
   } else if sweep.must_repeat {
-    state.sweeps.put(key, Sweep { due })
+    state.sweeps.put(key, Sweep { due, has_correction: sweep.has_correction })
   } else {
     state.sweeps.remove(key)
   }

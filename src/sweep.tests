@@ -1,4 +1,5 @@
 import json
+import tasks
 import server/scenarios { TestClient, day, kill, set_disk_fault, start, wait }
 import ./promise { Announcement }
 import ./scene {
@@ -175,8 +176,11 @@ fn stages_after(office: TestClient, rounds: [Round], is_patient: Bool) -> List<T
   set_weather(office, "30")
   fields = List.filled_by(batch_size * 2 + 1, _ => plant(office, "2027-02-12"))
   for at, round in rounds {
-    corrected =
-      short_maize.replace("10", "{10 - round.base}").replace("200", "{200 + 20 * round.warmth}")
+    // The new cap moves no window, but makes each round's variety differ from the last.
+    corrected = short_maize
+      .replace("30", "{31 + at}")
+      .replace("10", "{10 - round.base}")
+      .replace("200", "{200 + 20 * round.warmth}")
     expect office.put("/varieties/maize", corrected).status() == 200
     if is_patient { wait_for_forecasts(office) }
     match round.meanwhile {
@@ -224,4 +228,41 @@ test "that holds for each kind of weather" {
   set_time_limit(120s)
   weather: Weather = each(:upload(3), :remove_reading, :save_station(3))
   compare_with_waiting([Round { base: 0, warmth: 1, meanwhile: each(:nothing, :crash), weather }])
+}
+
+test "weather outwaits a slow correction, and a refusal or a repeat doesn't wait for it" {
+  with_server(() => {
+    office = office_with_one_visit().with_timeout(5m)
+    for _ in 0..batch_size * 20 { _ = plant(office, "2027-02-10") }
+    keyed = office.with_header("idempotency-key", "first")
+    expect upload_ten_days(keyed, "20").status() == 204
+    set_disk_fault(:slow(2s))
+    expect office.put("/varieties/maize", short_maize.replace("200", "220")).status() == 200
+    expect upload_ten_days(keyed, "20").status() == 204
+    expect office.delete("/stations/home/readings/2027-02-01").status() == 404
+    began = Clock.monotonic()
+    expect upload_ten_days(office, "30").status() == 204
+    expect Clock.monotonic() - began > 30s
+  })
+}
+
+test "whatever fails, two uploads that wait for a correction withdraw nothing" {
+  set_time_limit(120s)
+  with_server(() => {
+    office = office_with_one_visit()
+    for _ in 0..=batch_size { _ = plant(office, "2027-02-10") }
+    senders = ["a", "b"].map(key => office.with_header("idempotency-key", key))
+    hot = [27, 28].map(number => reading("2027-02-{number}", "26", "34"))
+    simulate(() => {
+      _ = office.put("/varieties/maize", short_maize.replace("30", "34"))
+      _ = tasks.map_index(2, at => upload(senders[at], "home", [hot[at]]))
+    })
+
+    for at, sender in senders { expect upload(sender, "home", [hot[at]]).status() == 204 }
+    wait_for_forecasts(office)
+    is_corrected = office.get("/varieties").json_at("items.0.growing_range").contains("34")
+    window = if is_corrected { "2027-02-28 2027-03-04" } else { "2027-03-01 2027-03-05" }
+    expect agenda(office) == List.filled(batch_size + 1, "north V4 {window} due")
+    expect not office.get("/fields").contains("withdrawn_on")
+  })
 }
