@@ -2,7 +2,7 @@ import server/scenarios { TestClient, day, wait }
 import ./promise { Cause, Visit }
 import ./scene {
   hire, office_with_one_visit, reading, set_weather, upload, agenda, observe, plant, stocked_office,
-  visit, with_server,
+  visit, wait_for_forecasts, with_server,
 }
 
 with scenarios
@@ -55,6 +55,96 @@ test "correcting the observation that moved a window doesn't put the blame on th
     expect why(office)
       == "window_moved: On 2027-03-01, a change to the observed stages moved the "
         + "window into the past. It is now 2027-02-26 to 2027-02-26."
+  })
+}
+
+// The reason that a field's V4 was missed for, and the window that goes with it.
+fn verdict(client: TestClient, field: Str) -> Text {
+  reply = client.get(field)
+  ["reason", "window.opens", "window.closes"]
+    .map(part => reply.text_at("stages.1.visit.missed.{part}"))
+    .join(" ")
+}
+
+fn set_days(office: TestClient, degrees: Str, dates: [Str]) {
+  expect upload(office, "home", dates.map(date => reading(date, degrees, degrees))).status() == 204
+  wait_for_forecasts(office)
+}
+
+test "nobody is blamed if an observation cuts short a window that weather returned to" {
+  with_server(() => {
+    office = office_with_one_visit()
+    field = plant(office, "2027-02-19")
+    wait(day * 2)
+    for degrees in ["30", "20"] { set_weather(office, degrees) }
+    wait(day * 8)
+    _ = observe(office, field, "V4", "2027-03-11")
+    wait(day)
+    _ = observe(office, field, "V4", "2027-03-07")
+    wait(day)
+    expect why(office)
+      == "window_moved: On 2027-03-12, a change to the observed stages moved the "
+        + "window into the past. It is now 2027-03-07 to 2027-03-11."
+  })
+}
+
+test "neither an observation nor a correction excuses a window that had run its course" {
+  with_server(() => {
+    office = office_with_one_visit()
+    (a, b) = (plant(office, "2027-02-19"), plant(office, "2027-02-19"))
+    set_weather(office, "30")
+    wait(day * 8)
+    _ = visit(office, a, "V4", "2027-03-09")
+    expect observe(office, a, "V4", "2027-03-03").status() == 200
+    expect office.patch(b, `{"planted_on":"2027-02-20"}`).status() == 200
+    expect verdict(office, a) == "visited_late 2027-03-02 2027-03-06"
+    expect verdict(office, b) == "not_visited 2027-03-02 2027-03-06"
+  })
+}
+
+test "an observation that only withdraws other windows is no excuse" {
+  with_server(() => {
+    office = office_with_one_visit()
+    field = plant(office, "2027-02-20")
+    set_days(office, "30", ["2027-02-28"])
+    wait(day * 2)
+    set_days(office, "30", ["2027-03-02"])
+    wait(day * 5)
+    set_days(office, "20", ["2027-02-28", "2027-03-02"])
+    wait(day * 4)
+    expect observe(office, field, "V4", "2027-03-12").status() == 200
+    wait(day * 5)
+    expect verdict(office, field) == "not_visited 2027-03-12 2027-03-16"
+    _ = visit(office, field, "V4", "2027-03-17")
+    expect verdict(office, field) == "visited_late 2027-03-12 2027-03-16"
+  })
+}
+
+test "an observation that takes an overdue visit's last day is an excuse" {
+  with_server(() => {
+    office = office_with_one_visit()
+    field = plant(office, "2027-02-10")
+    wait(day * 2)
+    set_days(office, "30", ["2027-02-27", "2027-02-28"])
+    wait(day * 2)
+    expect agenda(office) == ["north V4 2027-02-28 2027-03-04 overdue"]
+    _ = observe(office, field, "V4", "2027-02-27")
+    wait(day)
+    expect why(office).starts_with("window_moved: On 2027-03-05, a change to the observed stages")
+  })
+}
+
+test "a window that weather returns to once it's over isn't the one to be blamed over" {
+  with_server(() => {
+    office = office_with_one_visit()
+    field = plant(office, "2027-02-19")
+    set_weather(office, "30")
+    wait(day * 7)
+    _ = visit(office, field, "V4", "2027-03-08")
+    wait(day * 12)
+    set_weather(office, "20")
+    expect agenda(office, "show=missed") == ["north V4 2027-03-11 2027-03-15 missed"]
+    expect verdict(office, field) == "visited_late 2027-03-02 2027-03-06"
   })
 }
 
