@@ -1,9 +1,9 @@
 # Notes
 
 ## Open questions
-- Should a visit that's made in a window after it has lapsed still be on time? It is, since SPEC.md
-  and rule 1 say that weather never turns such a visit into a miss. So recording one turns a missed
-  visit into an on-time one.
+- Should a miss's sentence say what kind of change withdrew a window without announcing another?
+  That's an observation that moves nothing, or a change that puts the stage out of reach. For those
+  it gives the day, and says only that "the window was withdrawn".
 
 ## Rules that must always hold
 1. A visit that I made within an announced window is never called missed because the weather was
@@ -26,6 +26,9 @@
     day lapses.
 14. The current window never lapses.
 15. Weather never withdraws a window, however soon it follows another change.
+16. I'm only blamed over my last chance, and only if it ran its course.
+17. A miss is only put down to an observation or a correction that took away a day that the visit
+    had left.
 
 ## Other rules
 - Dates are days in Brasília. A window includes its first and last days.
@@ -60,13 +63,10 @@
   isn't missed, even after the season or if it once had a window.
 - An overdue visit ranks by the last day that it has left.
 - Pending visits that close on the same day go in the order that their fields were entered.
-- A missed visit gets the first reason that fits: lapsing cut short the last window that became
-  current before it was over; no window was announced before it was over; the last that was got
-  withdrawn, on a day that cut a window short; a visit was late; one was early; nobody came. Those
-  three go by the latest window if it was announced in time, or else by the last that was and wasn't
-  cut short. If there's none, it's `window_moved`.
-- Lapsing has still cut a window short if weather only returns to it once it's over. It hasn't if a
-  withdrawal took one of the days that it had left.
+- A last chance has still lapsed before it closed if weather only returns to it once it's over.
+- If a last chance was to lapse before it closed, and is then withdrawn, the sentence names the
+  withdrawal only if that took one of its own days. Otherwise it names the weather.
+- An observation that leaves the last chance standing is no excuse, whatever else it withdraws.
 - A field is one planting, and belongs to whoever entered it. Its variety can't be swapped: remove
   it and enter it again.
 - Only the office or an admin can remove a field that has a recorded visit, an observed stage or a

@@ -80,10 +80,8 @@ on the day that the stage's `warmth` is reached, and closes on the day that `vis
 
 A visit's `status` is `upcoming`, `due`, `on_time` or `missed`. It's `overdue` if its window has
 closed but one that was `announced` earlier has a day left, and `out_of_reach` if the crop won't get
-that warm. A missed one has a sentence, the `window` that it speaks of, and a reason: `not_visited`,
-`visited_early`, `visited_late`, `window_moved` or `announced_too_late`. After the office changes
-anything, replies have `is_updating` until every field is forecast again, which takes about 2
-seconds for 5,000 typical ones.
+that warm. After the office changes anything, replies have `is_updating` until every field is
+forecast again, which takes about 2 seconds for 5,000 typical ones.
 
 After a planted variety is corrected, a call that uploads or removes readings, or saves a station,
 waits for `is_updating` to end before it's saved. If that takes over ten minutes, or the server
@@ -92,9 +90,27 @@ stops first, it gets 503 `still_correcting`, and nothing is saved.
 When weather moves a window or puts it out of reach, the old one lasts three more days, through the
 `lapses_after` in its entry. Its later days don't keep the visit overdue, rank it or go in a plan,
 but **a visit that's made on one is still on time.** A window that weather returns to loses its
-`lapses_after`. If lapsing cut short the last window that became current before it was over, a miss
-is `window_moved`, and its sentence names the weather. Older data's replaced windows lapse three
-days after their stage's latest announcement. An earlier release can't open the data afterwards.
+`lapses_after`. Older data's replaced windows lapse three days after their stage's latest
+announcement. An earlier release can't open the data afterwards.
+
+## Why a visit was missed
+
+A miss is judged by its last chance, which is the last window that became current before it was
+over. A window also becomes current when weather returns to it. A miss has a sentence, a `window`,
+and the first reason that fits:
+
+| Reason | When | Its `window` |
+|-|-|-|
+| `announced_too_late` | There was no last chance | The current one |
+| `window_moved` | It lapsed before it closed, or the change that withdrew it took a day that the visit had left, in any window. A day after `lapses_after` isn't left in that window | The current one |
+| `visited_late` | A visit came after it | The last chance |
+| `visited_early` | A visit came before it | The last chance |
+| `not_visited` | Nobody came | The last chance |
+
+**Older data doesn't always show the last chance,** since it doesn't say when weather returned to a
+window. There, a window counts as having come back in time unless another that was announced in time
+was announced or replaced after its last day, and before its own last turn ended. So if weather swung
+back and forth in older data, a miss may be judged by the wrong window.
 
 Undoing a mistaken observation or correction doesn't take back an on-time visit or an excuse. If the
 mistake put a late visit inside a window, that visit stays `on_time`, and a `not_visited` can stay

@@ -1,5 +1,7 @@
 // The promise to visit one field at one stage: the windows that were announced for it, the visits
 // that were made, and whether it was kept.
+part older_promises
+
 import json { Json }
 import time { Date }
 import server/store
@@ -40,9 +42,9 @@ fn Announcement.covers(self, day: Date) -> Bool {
   @window.opens <= day <= @window.closes and day <= (@withdrawn_on else day)
 }
 
-pub fn Announcement.awaits(self, day: Date) -> Bool {
-  @covers(day) and day <= (@lapses_after else day)
-}
+fn Announcement.awaits(self, day: Date) -> Bool { @covers(day) and day <= (@lapses_after else day) }
+
+fn Announcement.came_in_time(self) -> Bool { @made_on <= @window.closes }
 
 fn Announcement.is_same_but_for_lapse(self, other: Announcement) -> Bool {
   self == Announcement { ..other, lapses_after: @lapses_after }
@@ -70,21 +72,29 @@ fn Announcement.has_day_left(self, today: Date) -> Bool {
 pub data Visit { date: Date, recorded_by: Text }
 pub Visit is Json
 
-// A window that weather replaced so early that it lapses before it closes.
-pub data CutShort { window: Window, replaced_on: Date }
+// The change that cut a last chance short, and its day. `withdrawn` put no new window in its place.
+pub type Excuse = replaced_by_weather(Date) | moved_into_past(Date, Cause) | withdrawn(Date)
 
-fn cut_short_by_weather(window: Window?, on: Date) -> CutShort? {
-  replaced = try window
-  if time.days_between(on, replaced.closes) <= days_to_lapse { return none }
-  CutShort { window: replaced, replaced_on: on }
-}
+// The last window that became current before it was over, by which a miss is judged.
+pub data LastChance { window: Window, excuse: Excuse? = none }
 
-// If a withdrawal takes a day that lapsing had left, it's the withdrawal that cuts the window
-// short.
-fn after_withdrawal(cut_short: CutShort?, today: Date) -> CutShort? {
-  cut = try cut_short
-  last = calendar.days_after(cut.replaced_on, days_to_lapse)
-  if cut.window.opens <= last and today < last { none } else { cut }
+// Withdrawing it is an excuse if that takes a day that was left in any window. If it was to lapse
+// early anyway, the withdrawal only replaces that excuse by taking one of its own days.
+fn LastChance.withdrawn(
+  self,
+  before: [Announcement],
+  after: [Announcement],
+  excuse: Excuse,
+  today: Date,
+) -> LastChance {
+  takes_a_day = before.any(earlier => {
+    (@excuse is none or earlier.window == @window)
+      and earlier.last_day() is some(last)
+      and today < last
+      and not after.any(it => it.awaits(last))
+  })
+
+  if takes_a_day { LastChance { window: @window, excuse } } else { self }
 }
 
 // `window` is the latest forecast, or none if the season isn't warm enough to reach the stage.
@@ -94,9 +104,8 @@ pub type Promise {
   pub readonly announcements: List<Announcement> = [],
   pub visits: List<Visit> = [],
 
-  // The last window that became current before it was over, if lapsing cut it short. The
-  // announcements can't tell that, since they don't say when weather returned to a window.
-  pub readonly cut_short: CutShort? = none,
+  // The announcements can't tell this, since they don't say when weather returned to a window.
+  pub readonly last_chance: LastChance? = none,
 }
   // The window that replies show has been announced, and hasn't been withdrawn.
   claim if @window is some(shown) {
@@ -110,48 +119,27 @@ pub type Promise {
     }
   }
 
+  // There's only no last chance if every window was over when it was announced.
+  claim if @last_chance is none {
+    every announced in @announcements { announced.window.closes < announced.made_on }
+  }
+
+  // One with no excuse was announced in time, and neither lapses nor was withdrawn before it
+  // closes.
+  claim if @last_chance is some(chance) and chance.excuse is none {
+    any announced in @announcements {
+      announced.window == chance.window
+        and announced.came_in_time()
+        and announced.awaits(chance.window.closes)
+    }
+  }
+
 pub Promise is Equal
 
 pub Promise is store.Row {
-  version = 2
-
-  // The day of each move wasn't saved, so all are taken as made with the latest announcement.
-  fn upgrade(take old: PromiseV1) -> Promise {
-    PromiseV1 { grower, window, announcements, visits } = take old
-    on = announcements.last()?.made_on else return Promise { grower, window, announcements, visits }
-    last_chance = announcements.last_where(
-      it => it.made_on <= it.window.closes and it.withdrawn_on is none
-    )?.window
-
-    came_in_time = window is some(current) and on <= current.closes
-    Promise {
-      grower,
-      window,
-      announcements: announcements.map(it => {
-        was_replaced = it.window != window and it.withdrawn_on is none
-        Announcement {
-          ..it,
-          lapses_after: if was_replaced { on.plus_days(days_to_lapse) } else { none },
-        }
-      }),
-      visits,
-      cut_short: if came_in_time { none } else { cut_short_by_weather(last_chance, on) },
-    }
-  }
+  version = 3
+  fn upgrade(take old: PromiseV2) -> Promise { with_last_chance(old) }
 }
-
-// A promise as it was saved before windows lapsed.
-type PromiseV1 {
-  grower: Text,
-  window: Window? = none,
-  announcements: List<Announcement> = [],
-  visits: List<Visit> = [],
-}
-  claim if @window is some(shown) {
-    any announced in @announcements { announced.window == shown and announced.withdrawn_on is none }
-  }
-
-pub PromiseV1 is store.Row
 
 pub fn Promise.new(grower: Str) -> Promise {
   claim result.announcements.is_empty() and result.visits.is_empty()
@@ -318,7 +306,8 @@ pub fn Promise.announce(edit self, window: Window?, cause: Cause, today: Date) {
   if window == @window { return }
   replaced = replace(edit @window, window)
   lapses_after = calendar.days_after(today, days_to_lapse)
-  @announcements = @announcements.map(earlier => {
+  before = replace(edit @announcements, [])
+  @announcements = before.map(earlier => {
     if earlier.withdrawn_on is not none { return earlier }
     if cause.withdraws { return Announcement { ..earlier, withdrawn_on: today } }
     if earlier.window == replaced { return Announcement { ..earlier, lapses_after } }
@@ -326,18 +315,27 @@ pub fn Promise.announce(edit self, window: Window?, cause: Cause, today: Date) {
     earlier
   })
 
-  if window is some(new) and today <= new.closes {
-    @cut_short = none
-  } else if cause.withdraws {
-    @cut_short = after_withdrawal(@cut_short, today)
-  } else if cut_short_by_weather(replaced, today) is some(cut) {
-    @cut_short = cut
+  if window is some(new) {
+    // A forecast often swings back to a window that wasn't withdrawn, which isn't listed again.
+    listed_on =
+      @announcements.first_where(it => it.window == new and it.withdrawn_on is none)?.made_on
+    if listed_on is none {
+      @announcements.push(Announcement { window: new, made_on: today, cause })
+    }
+
+    // It was only listed after today if the clock has been set back.
+    if max(listed_on else today, today) <= new.closes {
+      @last_chance = LastChance { window: new }
+      return
+    }
   }
 
-  // A forecast often swings back to a window that wasn't withdrawn, which isn't listed again.
-  moved = window else return
-  if not @announcements.any(earlier => earlier.window == moved and earlier.withdrawn_on is none) {
-    @announcements.push(Announcement { window: moved, made_on: today, cause })
+  chance = @last_chance else return
+  if cause.withdraws {
+    excuse: Excuse = if window is none { :withdrawn(today) } else { :moved_into_past(today, cause) }
+    @last_chance = chance.withdrawn(before, @announcements, excuse, today)
+  } else if chance.window == replaced and lapses_after < chance.window.closes {
+    @last_chance = LastChance { ..chance, excuse: :replaced_by_weather(today) }
   }
 }
 
@@ -351,11 +349,15 @@ pub fn Promise.confirm(edit self, today: Date) {
   }
 
   latest = @window
-  @cut_short = after_withdrawal(@cut_short, today)
-  @announcements = @announcements.map(earlier => {
+  before = replace(edit @announcements, [])
+  @announcements = before.map(earlier => {
     if earlier.window == latest { return earlier }
     Announcement { ..earlier, withdrawn_on: earlier.withdrawn_on else today }
   })
+
+  if @last_chance is some(chance) and chance.window != latest {
+    @last_chance = chance.withdrawn(before, @announcements, :withdrawn(today), today)
+  }
 }
 
 // `overdue` means that the window has closed, but an older one still has a day left.

@@ -106,7 +106,8 @@ test "withdrawing a window that has lapsed doesn't bring a day back" {
 // This promise as it would be read if it had been saved before windows lapsed.
 fn Promise.upgraded(self) -> Promise {
   announcements = @announcements.map(it => Announcement { ..it, lapses_after: none })
-  Promise.upgrade(PromiseV1 { grower: @grower, window: @window, announcements, visits: @visits })
+  saved = PromiseV1 { grower: @grower, window: @window, announcements, visits: @visits }
+  Promise.upgrade(PromiseV2.upgrade(saved))
 }
 
 test "in older data, each replaced window lapses three days after the latest announcement" {
@@ -132,9 +133,48 @@ test "older data whose moves were all on one day reads as if it had been saved n
     if it.withdrawn_on is none { it } else { Announcement { ..it, lapses_after: none } }
   })
 
-  has_lapsed =
-    announcements.any(it => it.window == promise.cut_short?.window and it.lapses_after is not none)
-  cut_short = if has_lapsed { promise.cut_short } else { none }
-  expect promise.upgraded() == Promise { ..promise, announcements, cut_short }
+  expect promise.upgraded() == Promise { ..promise, announcements }
   expect Promise("ann").upgraded() == Promise("ann")
+}
+
+// Its last chance as it would be read if it had been saved before promises had one.
+fn Promise.last_chance_in_older_data(self) -> LastChance? {
+  cut_short = if @last_chance is some(chance) and chance.excuse is some(:replaced_by_weather(on)) {
+    some(CutShort { window: chance.window, replaced_on: on })
+  } else {
+    none
+  }
+
+  saved = PromiseV2 { grower: @grower, window: @window, announcements: @announcements, cut_short }
+  Promise.upgrade(saved).last_chance
+}
+
+test "older data shows the last chance after any two moves and an observation" {
+  windows = [days(1, 3), days(3, 7), days(10, 14), days(20, 24)]
+  (first, second) = each((2, 2), (2, 6), (2, 12), (2, 20), (7, 9), (9, 9), (12, 13), (16, 20))
+  for early in windows {
+    for late in windows {
+      for causes in [
+        [Cause.weather, :weather],
+        [:weather, :field_corrected],
+        [:field_corrected, :weather],
+        [:field_corrected, :observation],
+      ] {
+        var promise = promised().moved(early, causes[0], first).moved(late, causes[1], second)
+        expect promise.last_chance_in_older_data() == promise.last_chance
+        promise.confirm(day(second + 1))
+        expect promise.last_chance_in_older_data() == promise.last_chance
+      }
+    }
+  }
+}
+
+test "older data doesn't show a return between two of another window's turns" {
+  promise = promised()
+    .moved(days(3, 7), :weather, 2)
+    .moved(days(10, 14), :weather, 3)
+    .moved(days(3, 7), :weather, 20)
+    .moved(days(10, 14), :weather, 21)
+  expect promise.last_chance == LastChance { window: days(10, 14) }
+  expect promise.last_chance_in_older_data() == LastChance { window: days(3, 7) }
 }
