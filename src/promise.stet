@@ -78,25 +78,6 @@ pub type Excuse = replaced_by_weather(Date) | moved_into_past(Date, Cause) | wit
 // The last window that became current before it was over, by which a miss is judged.
 pub data LastChance { window: Window, excuse: Excuse? = none }
 
-// Withdrawing it is an excuse if that takes a day that was left in any window. If it was to lapse
-// early anyway, the withdrawal only replaces that excuse by taking one of its own days.
-fn LastChance.withdrawn(
-  self,
-  before: [Announcement],
-  after: [Announcement],
-  excuse: Excuse,
-  today: Date,
-) -> LastChance {
-  takes_a_day = before.any(earlier => {
-    (@excuse is none or earlier.window == @window)
-      and earlier.last_day() is some(last)
-      and today < last
-      and not after.any(it => it.awaits(last))
-  })
-
-  if takes_a_day { LastChance { window: @window, excuse } } else { self }
-}
-
 // `window` is the latest forecast, or none if the season isn't warm enough to reach the stage.
 pub type Promise {
   pub readonly grower: Text,
@@ -236,6 +217,38 @@ pub proof fn history_lasts(was: Promise, now: Promise, today: Date, later: Date)
   claim now.has_history(later)
 }
 
+// A window that had a day left after today has been withdrawn.
+spec fn takes_a_day(was: Promise, now: Promise, today: Date) -> Bool {
+  any at, earlier in was.announcements {
+    earlier.withdrawn_on is none
+      and now.announcements.get(at)?.withdrawn_on == today
+      and today < earlier.window.closes
+      and not (earlier.lapses_after is some(last)
+        and (last <= today or last < earlier.window.opens))
+  }
+}
+
+// The last chance as it would be once every window but `kept` is withdrawn. If it already has an
+// excuse, only taking one of its own days replaces that.
+fn Promise.chance_after_withdrawal(
+  self,
+  kept: Window?,
+  excuse: Excuse,
+  today: Date,
+) -> LastChance? {
+  chance = try @last_chance
+  if chance.window == kept { return chance }
+  loses_a_day = @announcements.any(it => {
+    (chance.excuse is none or it.window == chance.window)
+      and it.window != kept
+      and it.withdrawn_on is none
+      and it.last_day() is some(last)
+      and today < last
+  })
+
+  if loses_a_day { LastChance { ..chance, excuse } } else { chance }
+}
+
 pub fn Promise.announce(edit self, window: Window?, cause: Cause, today: Date) {
   claim @window == window and @visits == old @visits and @grower == old @grower
   claim if window == old @window { @announcements == old @announcements }
@@ -303,11 +316,53 @@ pub fn Promise.announce(edit self, window: Window?, cause: Cause, today: Date) {
     }
   }
 
+  // A window is the last chance once it becomes current before it's over, unless the clock has been
+  // set back. No other move changes which that is.
+  spec is_in_time = window != (old @window) and window is some(new) and today <= new.closes
+  claim if is_in_time and (old @announcements).all(earlier => earlier.made_on <= today) {
+    @last_chance?.window == window and @last_chance?.excuse is none
+  }
+
+  claim is_in_time or @last_chance?.window == (old @last_chance)?.window
+  claim is_in_time or @last_chance?.excuse is not none or (old @last_chance)?.excuse is none
+
+  // A new excuse is true of this change, and taking a day that was left is always one.
+  claim if @last_chance != old @last_chance
+      and @last_chance is some(chance)
+      and chance.excuse is some(excuse) {
+    match excuse {
+      :replaced_by_weather(on) => on == today
+        and cause is :weather | :field_entered
+        and chance.window == old @window
+        and today.day_number() + 3 < chance.window.closes.day_number()
+      :moved_into_past(on, by) =>
+        on == today and by == cause and cause.withdraws and takes_a_day(old self, self, today)
+      :withdrawn(on) => on == today and cause.withdraws and takes_a_day(old self, self, today)
+    }
+  }
+
+  claim every day: Date {
+    if cause is :observation | :field_corrected | :variety_corrected
+        and not is_in_time
+        and (old self).is_live(day)
+        and not @is_live(day) {
+      @last_chance is none or @last_chance?.excuse is not none
+    }
+  }
+
   if window == @window { return }
-  replaced = replace(edit @window, window)
   lapses_after = calendar.days_after(today, days_to_lapse)
-  before = replace(edit @announcements, [])
-  @announcements = before.map(earlier => {
+  if cause.withdraws {
+    excuse: Excuse = if window is none { :withdrawn(today) } else { :moved_into_past(today, cause) }
+    @last_chance = @chance_after_withdrawal(none, excuse, today)
+  } else if @last_chance is some(chance)
+      and chance.window == @window
+      and lapses_after < chance.window.closes {
+    @last_chance = LastChance { ..chance, excuse: :replaced_by_weather(today) }
+  }
+
+  replaced = replace(edit @window, window)
+  @announcements = @announcements.map(earlier => {
     if earlier.withdrawn_on is not none { return earlier }
     if cause.withdraws { return Announcement { ..earlier, withdrawn_on: today } }
     if earlier.window == replaced { return Announcement { ..earlier, lapses_after } }
@@ -315,27 +370,17 @@ pub fn Promise.announce(edit self, window: Window?, cause: Cause, today: Date) {
     earlier
   })
 
-  if window is some(new) {
-    // A forecast often swings back to a window that wasn't withdrawn, which isn't listed again.
-    listed_on =
-      @announcements.first_where(it => it.window == new and it.withdrawn_on is none)?.made_on
-    if listed_on is none {
-      @announcements.push(Announcement { window: new, made_on: today, cause })
-    }
-
-    // It was only listed after today if the clock has been set back.
-    if max(listed_on else today, today) <= new.closes {
-      @last_chance = LastChance { window: new }
-      return
-    }
+  // A forecast often swings back to a window that wasn't withdrawn, which isn't listed again.
+  moved = window else return
+  listed_on =
+    @announcements.first_where(it => it.window == moved and it.withdrawn_on is none)?.made_on
+  if listed_on is none {
+    @announcements.push(Announcement { window: moved, made_on: today, cause })
   }
 
-  chance = @last_chance else return
-  if cause.withdraws {
-    excuse: Excuse = if window is none { :withdrawn(today) } else { :moved_into_past(today, cause) }
-    @last_chance = chance.withdrawn(before, @announcements, excuse, today)
-  } else if chance.window == replaced and lapses_after < chance.window.closes {
-    @last_chance = LastChance { ..chance, excuse: :replaced_by_weather(today) }
+  // It was only listed after today if the clock has been set back.
+  if max(listed_on else today, today) <= moved.closes {
+    @last_chance = LastChance { window: moved }
   }
 }
 
@@ -348,16 +393,20 @@ pub fn Promise.confirm(edit self, today: Date) {
     @announcements[at].lapses_after == earlier.lapses_after
   }
 
+  // That's only an excuse if it withdraws the last chance, and takes a day that was left.
+  claim if @last_chance != old @last_chance {
+    old @last_chance is some(chance)
+      and chance.window != @window
+      and @last_chance == LastChance { window: chance.window, excuse: :withdrawn(today) }
+      and takes_a_day(old self, self, today)
+  }
+
   latest = @window
-  before = replace(edit @announcements, [])
-  @announcements = before.map(earlier => {
+  @last_chance = @chance_after_withdrawal(latest, :withdrawn(today), today)
+  @announcements = @announcements.map(earlier => {
     if earlier.window == latest { return earlier }
     Announcement { ..earlier, withdrawn_on: earlier.withdrawn_on else today }
   })
-
-  if @last_chance is some(chance) and chance.window != latest {
-    @last_chance = chance.withdrawn(before, @announcements, :withdrawn(today), today)
-  }
 }
 
 // `overdue` means that the window has closed, but an older one still has a day left.
