@@ -12,22 +12,22 @@ import web
 
 const field_count = 500
 const planted_on = Date { year: 2020, month: 1, day: 1 }
-const place: Str = `{"latitude":-12,"longitude":-55}`
+pub const place: Str = `{"latitude":-12,"longitude":-55}`
 
-data Session is Json { id: Text, token: Text }
-data Reading is Json { date: Date, low: Int, high: Int }
-data Stage is Json { code: Text, warmth: Int, visit_span: Int }
-data Reached { reached_on: Date }
-data Field is Json { id: Text, is_updating: Bool, stages: List<Reached> }
-data Visit { stage: Text }
-data PlannedDay { date: Date, visits: List<Visit> }
-data Plan is Json { days: List<PlannedDay>, unplaced: List<Visit> }
+pub data Session is Json { id: Text, token: Text }
+pub data Reading is Json { date: Date, low: Int, high: Int }
+pub data Stage is Json { code: Text, warmth: Int, visit_span: Int }
+pub data Reached { reached_on: Date }
+pub data Field is Json { id: Text, is_updating: Bool, stages: List<Reached> }
+pub data Visit { stage: Text }
+pub data PlannedDay { date: Date, visits: List<Visit> }
+pub data Plan is Json { days: List<PlannedDay>, unplaced: List<Visit> }
 data Fields is Json { items: List<Field> }
 
 fn day(number: Int) -> Date { planted_on.plus_days(number) else panic("that's a date") }
 
 // Starts the server, and waits until it says that it's ready.
-fn start() -> exec.Child {
+pub fn start() -> exec.Child {
   program = settings.program("PROGRAM") else panic("PROGRAM isn't set")
   options = exec.Start {
     output: :pipe,
@@ -43,7 +43,7 @@ fn start() -> exec.Child {
   server
 }
 
-fn put(api: web.Client, path: Url, body: Str) {
+pub fn put(api: web.Client, path: Url, body: Str) {
   _ = api.request(path, web.Request {
     method: "PUT",
     body: :bytes("application/json", copy body.bytes),
@@ -77,7 +77,7 @@ fn stock(api: web.Client) {
   }
 }
 
-fn plant(api: web.Client, variety: Str = "cane", on: Date = planted_on) -> Field {
+pub fn plant(api: web.Client, variety: Str = "cane", on: Date = planted_on) -> Field {
   body = json.object()
     .put("name", "ã".repeat(200))
     .object("place", json.object().put("latitude", -12).put("longitude", -55))
