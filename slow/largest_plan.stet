@@ -7,7 +7,9 @@ import settings
 import tasks
 import time { Date }
 import web
-import ../test/run { Field, Plan, Reading, Session, Stage, place, plant, put, start }
+import ../test/run {
+  Field, Plan, Reading, Session, Stage, check_largest_plan, get_plan, place, plant, put, start,
+}
 
 fn days_before(date: Date, days: Int) -> Date { date.plus_days(-days) else panic("that's a date") }
 
@@ -34,10 +36,6 @@ fn set_weather(api: web.Client, date: Date, degrees: Int) {
   }
 }
 
-fn get_plan(api: web.Client) -> List<u8> {
-  api.request("/members/me/plan?days=30", web.Request { max_body: 1 << 30, timeout: 1m }).body
-}
-
 fn main() {
   url = settings.url("URL") else panic("URL isn't set")
   var api = web.Client { site: web.site(url) }, server = start()
@@ -51,12 +49,8 @@ fn main() {
   }
 
   for ago in reverse 1..8 { set_weather(api, days_before(today, ago), 30) }
+  check_largest_plan(api)
   first = get_plan(api)
-  plan = json.decode<Plan>(first)
-  if plan.days.sum(planned => planned.visits.size) + plan.unplaced.size != 200_000 {
-    panic("the plan doesn't have each visit once")
-  }
-
   for _ in 1..20 {
     if get_plan(api) != first { panic("the plan has changed") }
   }

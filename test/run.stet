@@ -34,6 +34,7 @@ pub fn start() -> exec.Child {
     settings: [
       exec.EnvVar { name: "ADMIN_NAME", value: "chief" },
       exec.EnvVar { name: "ADMIN_PASSWORD", value: "a long password" },
+      exec.EnvVar { name: "STET_MEMORY", value: "1G" },
     ],
     overrides: exec.any_environment(),
   }
@@ -116,6 +117,21 @@ fn plant_the_rest(api: web.Client) {
   }
 }
 
+pub fn get_plan(member: web.Client) -> List<u8> {
+  member.request("/members/me/plan?days=30", web.Request { max_body: 1 << 30, timeout: 2m }).body
+}
+
+// A plan grows with every window that's announced, so no limit is high enough for a server that
+// holds or copies a whole one. These callers' plans wouldn't fit in its memory together.
+pub fn check_largest_plan(member: web.Client) {
+  replies = tasks.map_index(6, _ => get_plan(member))
+  if replies.any(reply => reply != replies[0]) { panic("two callers got different plans") }
+  plan = json.decode<Plan>(replies[0])
+  if plan.days.sum(planned => planned.visits.size) + plan.unplaced.size != 200_000 {
+    panic("the plan doesn't have each visit once")
+  }
+}
+
 // All 200,000 of Ana's visits close within her plan. Making her a grower has to work even then.
 fn overload_one_member(office: web.Client, url: Url) {
   var ana = web.Client { site: web.site(url) }
@@ -129,12 +145,7 @@ fn overload_one_member(office: web.Client, url: Url) {
     put(office, "/fields/{field.id}/agronomist", json.object().put("member", session.id).finish())
   }
 
-  plan =
-    ana.request("/members/me/plan?days=30", web.Request { max_body: 1 << 28 }).parse_json<Plan>()
-  if plan.days.sum(planned => planned.visits.size) + plan.unplaced.size != 200_000 {
-    panic("the plan doesn't have each visit once")
-  }
-
+  check_largest_plan(ana)
   put(office, "/members/{session.id}/role", `{"role":"grower"}`)
   if not office.get_json<Fields>("/fields?agronomist={session.id}").items.is_empty() {
     panic("a grower still has fields assigned")
