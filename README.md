@@ -132,7 +132,8 @@ can use none after the plan ends. Ties, and `unplaced`, keep the pending list's 
 
 **A plan ignores travel,** so one day's fields may be far apart. It's advice, worked out afresh each
 time: it saves nothing, and a day off excuses no miss. It isn't paged. One for 2,000 typical fields
-takes about 15 ms, and one with 200,000 unplaced visits takes a second and 500 MB of memory.
+takes about 15 ms. One with 200,000 unplaced visits can be hundreds of megabytes long, and takes
+about 2 seconds and 80 MB of memory, since a plan of over 64 KB is sent in chunks as it's written.
 
 ## What is proved, and what isn't
 

@@ -1,52 +1,60 @@
 // The route that suggests a day for each of a member's visits. It saves nothing.
 import json { Json }
 import time { Date }
-import server/http { Request, Response }
+import server/http { Request }
+import server/saved_state
 import server/verbs { Verbs }
 import ./access { Agronomist }
 import ./accounts
 import ./calendar
 import ./pending
 import ./schedule
-import ./state { State, read_with_members }
+import ./state { State, state_and_members }
 import ./views { ListedVisit }
 
 pub fn add_routes(edit router: http.Router<Text>) {
-  // A plan isn't paged, and one grower's fields can leave 200,000 visits unplaced.
-  router.with(http.Options { memory: 1 << 30 }, group => group.read("GET /members/:id/plan", show))
+  // Choosing among 200,000 visits takes longer than a stream may usually compute without writing.
+  router.with(http.Options { cpu: 10s }, group => group.stream("GET /members/:id/plan", show))
 }
 
 type DayCount = Int where 1 <= it <= 30
 
 data Period is http.Query { days: DayCount = 14 }
 
-data PlannedDay { date: Date, room: Size, visits: List<ListedVisit> }
-data Plan is Json { is_updating: Bool, days: List<PlannedDay>, unplaced: List<ListedVisit> }
+data PlannedDay is Json { date: Date, room: Size, visits: List<ListedVisit> }
 
-fn show(by: Agronomist, request: Request, id: Str, period: Period) -> Response {
+// A plan isn't paged, and its unplaced visits can come to hundreds of megabytes. So they're sent
+// one by one, all from the state as it was when the plan was made.
+fn show(by: Agronomist, edit out: http.Stream, request: Request, id: Str, period: Period) {
   (member, today) = (accounts.id_meant_by(id, by.caller), calendar.date_at(Clock.now()))
-  read_with_members(request, (state, people) => {
-    accounts.check_agronomist(people, member)
-    viewer = access.viewer_for(by.caller)
+  (saved, people) = state_and_members()
+  accounts.check_agronomist(people, member)
+  viewer = access.viewer_for(by.caller)
+  (planned, unplaced) = saved_state.read(request, saved, state => {
     days = days_of(state, member, today, period.days)
     owed = pending.to_plan(state, member, today)
     filled = schedule.fill(owed.map(visit => visit.usable), days)
-    plan = Plan {
-      is_updating: state.is_updating(),
-      days: List.filled_by(days.size, day => PlannedDay {
-        date: days[day].date,
-        room: days[day].room,
-        visits: filled.planned[day].map(at => {
-          views.listed_visit(state, people, viewer, owed[at].field, owed[at].stage, today)
-        }),
-      }),
-      unplaced: filled.unplaced.map(at => {
+    shown = List.filled_by(days.size, day => PlannedDay {
+      date: days[day].date,
+      room: days[day].room,
+      visits: filled.planned[day].map(at => {
         views.listed_visit(state, people, viewer, owed[at].field, owed[at].stage, today)
       }),
+    })
+
+    (json.encode(shown), filled.unplaced.map(at => owed[at]))
+  })
+
+  out.send_with(http.bytes(200, "application/json", []), to => {
+    to.add(`{"is_updating":` + "{saved.is_updating()}" + `,"days":` + planned + `,"unplaced":[`)
+    for at, visit in unplaced {
+      if at > 0 { to.add(",") }
+      to.add(
+        json.encode(views.listed_visit(saved, people, viewer, visit.field, visit.stage, today))
+      )
     }
 
-    // Outside the read, writing a large plan's JSON would hold up other requests, and be stopped.
-    http.json_of(200, plan)
+    to.add("]}")
   })
 }
 

@@ -103,14 +103,17 @@ pub State is store.Tables
 
 pub const database = saved_state.Database<State>.new()
 
-// A read that needs the members too. They're fetched last, so they have everyone whom the state
-// names.
+// The members are fetched last, so they have everyone whom the state names.
+pub fn state_and_members() -> (Frozen<State>, Frozen<Members>) {
+  saved = database.state()
+  (saved, database.members())
+}
+
 pub fn read_with_members<T: Copy + Owned>(
   request: http.Request,
   look: pure fn(State, Members) -> T fails error.Error,
 ) -> T {
-  saved = database.state()
-  people = database.members()
+  (saved, people) = state_and_members()
   saved_state.read(request, saved, state => look(state, people))
 }
 
