@@ -227,7 +227,9 @@ pub State is saved_state.Stored {
 
     // A field takes pending weather before a correction, so that has to be the order they came in.
     in_order = not after.is_correcting() or after.has_same_weather(before)
-    tx.guard_rule("weather waits until a correction has reached every field", in_order)
+    kept_in_order =
+      tx.keeps_rule("weather waits until a correction has reached every field", in_order)
+    proved require kept_in_order
 
     approved_by_office = tx.role >= Role.office.rank
       or approvals.all_changes(before.approvals, (_, was, now) => was == now)
