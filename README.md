@@ -85,7 +85,7 @@ forecast again, which takes about 2 seconds for 5,000 typical ones.
 
 After a planted variety is corrected, a call that uploads or removes readings, or saves a station,
 waits for `is_updating` to end before it's saved. If that takes over ten minutes, or the server
-stops first, it gets 503 `still_correcting`, and nothing is saved.
+stops first, it fails with 503 or 504, and has to be sent again.
 
 When weather moves a window or puts it out of reach, the old one lasts three more days, through the
 `lapses_after` in its entry. Its later days don't keep the visit overdue, rank it or go in a plan,
@@ -102,15 +102,16 @@ and the first reason that fits:
 | Reason | When | Its `window` |
 |-|-|-|
 | `announced_too_late` | There was no last chance | The current one |
-| `window_moved` | It lapsed before it closed, or the change that withdrew it took a day that the visit had left, in any window. A day after `lapses_after` isn't left in that window | The current one |
+| `window_moved` | The last chance lapsed before it closed, or the change that withdrew it took a day that the visit had left, in any window. A day after `lapses_after` isn't left in that window | The current one |
 | `visited_late` | A visit came after it | The last chance |
 | `visited_early` | A visit came before it | The last chance |
 | `not_visited` | Nobody came | The last chance |
 
 **Older data doesn't always show the last chance,** since it doesn't say when weather returned to a
-window. There, a window counts as having come back in time unless another that was announced in time
-was announced or replaced after its last day, and before its own last turn ended. So if weather swung
-back and forth in older data, a miss may be judged by the wrong window.
+window. Of the windows that were announced in time, it's taken to be the one that was current last,
+leaving out any that only came back once it was over, going by the days on which the others were
+announced and replaced. So where weather swung back and forth, an older miss may be judged by the
+wrong window. In data from before lapsing, a withdrawn window is taken not to have lapsed.
 
 Undoing a mistaken observation or correction doesn't take back an on-time visit or an excuse. If the
 mistake put a late visit inside a window, that visit stays `on_time`, and a `not_visited` can stay
@@ -180,14 +181,11 @@ answer, is only tested.
 - Proved: `not_visited`, `visited_early` and `visited_late` agree with the recorded visits. Each names
   a window that was announced before it was over, and whose entry now shows no withdrawal or lapse
   before it closed. `announced_too_late` means that every window was over when it was announced.
-- **Not proved: that the reason is the right one.** `window_moved` can be given though the current
-  window ran its course, and someone can be blamed over an old window though the current one was cut
-  short. [REVIEWS.md](REVIEWS.md) has cases of both.
+  Rules 16 and 17 say which reason is given.
 - Proved: the day that a pending visit is ranked by is its window's last, or if it's overdue, the
   last that it has left. That's never before today.
-- Only tested: when a miss is put down to the weather, and each reason's sentence. So are the lists'
-  order, paging and which list a visit is in, by examples and against a plain model, and that old
-  missed visits don't slow a page.
+- Only tested: each reason's sentence. So are the lists' order, paging and which list a visit is in,
+  by examples and against a plain model, and that old missed visits don't slow a page.
 
 **6. Other growers can't see or change a field.**
 - Proved: no route lets a grower change or remove what another has entered. Asking for a field or
@@ -246,6 +244,27 @@ answer, is only tested.
 
 **14. The current window never lapses.**
 - Proved: its entry has no `lapses_after`, whatever route or sweep has run, and in older data too.
+
+**15. Weather never withdraws a window, however soon it follows another change.**
+- Proved: no route changes a station or a reading while a sweep is marked as holding a variety's
+  correction. Rule 1 has what's proved of weather by itself.
+- Only tested: that a correction sets that mark, and that it lasts until every field is reached.
+  Drawn corrections, weather and crashes leave each field as an office that waits would.
+
+**16. An agronomist is only blamed over a last chance that ran its course.**
+- Proved: a window that becomes current before it's over becomes the last chance, unless the clock
+  was set back, and no other move changes which that is. `not_visited`, `visited_early` and
+  `visited_late` name that window, and are only given if it has no excuse. One that lapses or is
+  withdrawn before it closes has an excuse, and keeps one until there's a new last chance.
+- Only tested: which window is taken as the last chance in older data.
+
+**17. Only a change that took a day excuses a miss.**
+- Proved: `window_moved` is given exactly if the last chance has an excuse. An observation or a
+  correction only becomes one by withdrawing a window that had a later day left, and weather only by
+  replacing the last chance over three days before it closes. The excuse has that change's date.
+- Only tested: that the sentence gives the excuse's date and cause, which is named when there are
+  two, and that an observation which moves nothing is an excuse whenever it should be, all against a
+  model that keeps the whole history. Older data's excuses are only tested by examples.
 
 Each save also checks that only the office supplies varieties and weather or removes a visit, that a
 grower has at most 5,000 fields, and that a correction counts just if a grower or an agronomist

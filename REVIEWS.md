@@ -1,5 +1,8 @@
 # Reviews
 
+Each review describes the commit that it names. Bugs 1 to 5 have since been fixed, and so has the
+blame over a window that had lapsed. The owner has left the other behaviours as they are.
+
 ## 2027-01-08, at 4e395da: four bugs
 
 On the simulated clock, I tried lapsing together with returning weather, observations, corrections,

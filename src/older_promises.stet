@@ -57,6 +57,7 @@ fn excuse_for(chance: Announcement, run: [Announcement], next: Announcement?) ->
     return :withdrawn(on)
   }
 
+  // A window lapses three days after a real date, so that date can always be worked out.
   last = try chance.lapses_after
   if chance.window.closes <= last { return none }
   :replaced_by_weather(last.plus_days(-days_to_lapse) else chance.made_on)
