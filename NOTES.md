@@ -1,10 +1,5 @@
 # Notes
 
-## Open questions
-- Should a miss's sentence say what kind of change withdrew a window without announcing another?
-  That's an observation that moves nothing, or a change that puts the stage out of reach. For those
-  it gives the day, and says only that "the window was withdrawn".
-
 ## Rules that must always hold
 1. A visit that I made within an announced window is never called missed because the weather was
    corrected, even if I only record it after the correction.
@@ -66,6 +61,8 @@
 - A last chance has still lapsed before it closed if weather only returns to it once it's over.
 - If a last chance was to lapse before it closed, and is then withdrawn, the sentence names the
   withdrawal only if that took one of its own days. Otherwise it names the weather.
+- If a change withdraws a window and announces no other, the miss's sentence gives the day, and says
+  only that "the window was withdrawn".
 - An observation that leaves the last chance standing is no excuse, whatever else it withdraws.
 - A field is one planting, and belongs to whoever entered it. Its variety can't be swapped: remove
   it and enter it again.
