@@ -1,10 +1,9 @@
+import ./march { march }
 import ./place { Place }
 import ./variety { Variety }
 import ./warmth { Degrees, GrowingRange, Temperatures }
 
-const planted_on = Date { year: 2027, month: 10, day: 1 }
-
-fn date(day: Int) -> Date { calendar.days_after(planted_on, day) }
+const planted_on = march(0)
 
 fn field_with(stages: [Stage], observed: [(Text, Int)]) -> Field {
   Field {
@@ -13,7 +12,7 @@ fn field_with(stages: [Stage], observed: [(Text, Int)]) -> Field {
     variety_code: "maize",
     variety: Variety { growing_range: GrowingRange { base: 0, cap: 30 }, stages },
     planted_on,
-    observed: Map.of(observed, ((code, day)) => (code, date(day))),
+    observed: Map.of(observed, ((code, day)) => (code, march(day))),
   }
 }
 
@@ -22,7 +21,7 @@ fn season_of(pattern: [(Int, Bool)]) -> List<Day> {
   List.filled_by(season_days, at => {
     (degrees, is_measured) = pattern[at % pattern.size]
     Day {
-      date: date(at + 1),
+      date: march(at + 1),
       temperatures: Temperatures { low: Degrees(degrees), high: Degrees(degrees) },
       source: if is_measured { :measured } else { :nearby_station },
       station: "home",
@@ -76,17 +75,17 @@ fn grow_until(field: Field, season: [Day], target: Warmth) -> (Date, Bool)? {
     for stage in field.variety.stages {
       seen = field.observed.get(stage.code) else continue
       if stage.warmth > target {
-        if seen == date(day) { is_overtaken = true }
-      } else if seen == date(day) {
+        if seen == march(day) { is_overtaken = true }
+      } else if seen == march(day) {
         grown = stage.warmth
         is_estimate = false
-      } else if seen > date(day) {
+      } else if seen > march(day) {
         is_held = true
       }
     }
 
-    if grown >= target and not is_held { return (date(day), is_estimate) }
-    if is_overtaken { return (date(day), true) }
+    if grown >= target and not is_held { return (march(day), is_estimate) }
+    if is_overtaken { return (march(day), true) }
   }
 
   none
@@ -119,7 +118,7 @@ test "the forecast agrees with a crop that's grown a day at a time" (
     expect reached.map(it => (it.on, it.is_estimate)) == grow_until(field, season, opens_at)
     expect (closes is none) == (reached is none)
     (some(opening), some(closing), some(span)) = (reached, closes, visit_span) else continue
-    expected = grow_until(field, season, opens_at + span) else (date(730), true)
+    expected = grow_until(field, season, opens_at + span) else (march(730), true)
     expect (closing.on, closing.is_estimate) == expected and opening.on <= closing.on
   }
 }

@@ -1,4 +1,5 @@
 import server/scenarios { TestClient, day, wait }
+import ./march { march, march_days }
 import ./promise { Cause, Visit }
 import ./scene {
   hire, office_with_one_visit, reading, set_weather, upload, agenda, observe, plant, stocked_office,
@@ -148,14 +149,12 @@ test "a window that weather returns to once it's over isn't the one to be blamed
   })
 }
 
-fn march(number: Int) -> Date { Date.of(2027, 3, number) else panic("March has that day") }
-
 // Each move is the day of March that it was made on, its cause, and its window's first and last
 // days.
 fn explained(moves: [(Int, Cause, (Int, Int)?)], visits: [Int] = []) -> Explanation {
   var promised = Promise("ann")
   for (on, cause, days) in moves {
-    window = days.map(((first, last)) => Window { opens: march(first), closes: march(last) })
+    window = days.map(((first, last)) => march_days(first, last))
     promised.announce(window, cause, march(on))
   }
 
@@ -184,7 +183,7 @@ test "a window that's withdrawn as out of reach, and comes back when it's over, 
     explained([entered, (5, :variety_corrected, none), (20, :variety_corrected, (10, 14))])
   expect explanation == Explanation {
     reason: :window_moved,
-    window: Window { opens: march(10), closes: march(14) },
+    window: march_days(10, 14),
     message: "On 2027-03-05, the window was withdrawn, and the next came too late. It is now 2027-03-10 to 2027-03-14.",
   }
 }
@@ -307,11 +306,11 @@ test "nobody is blamed over a window that lapsed before it closed" {
 test "if one window lapsed and the other was withdrawn, there's none to be blamed over" {
   var promised = Promise("ann")
   for (on, first, last) in [(1, 10, 14), (2, 3, 7), (3, 10, 14)] {
-    promised.announce(Window { opens: march(first), closes: march(last) }, :weather, march(on))
+    promised.announce(march_days(first, last), :weather, march(on))
   }
 
   promised.confirm(march(10))
-  promised.announce(Window { opens: march(2), closes: march(6) }, :observation, march(11))
+  promised.announce(march_days(2, 6), :observation, march(11))
   expect explain(promised, march(12))?.reason == :window_moved
 }
 

@@ -1,6 +1,6 @@
 // Compares the reason for a miss with a plain model, which keeps every change and calls none of the
 // promise's code. Days are those of March.
-import time { Date }
+import ./march { march, march_days }
 import ./missed
 import ./promise { Cause, Promise, Window }
 
@@ -57,9 +57,7 @@ fn verdict_on(history: [Change]) -> Verdict {
   if lapse is some(change) and lapsed_early { :excused_by(change) } else { :blamed_over(window) }
 }
 
-fn march(number: Int) -> Date { Date.of(2027, 3, number) else panic("March has that day") }
-
-fn window_of(days: (Int, Int)) -> Window { Window { opens: march(days.0), closes: march(days.1) } }
+fn window_of(days: (Int, Int)) -> Window { march_days(days.0, days.1) }
 
 fn compare(history: [Change]) {
   if history[history.size - 1].window is none { return }  // Then it's out of reach, and not missed.

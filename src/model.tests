@@ -1,17 +1,13 @@
 // Compares the server's lists of visits and its plans with a plain model, which calls none of its
-// code. Days are numbered from March 1, which is day 0.
-import time { Date }
+// code. Days are those of March.
 import server/scenarios { Reply, TestClient, wait }
+import ./march { march }
 import ./scene {
   set_calendar, assign_to, id_of, log_in, observe, paged_agenda, plant, set_weather, sign_up,
   stocked_office, visit, with_server,
 }
 
 with scenarios
-
-fn date(day: Int) -> Text {
-  "{Date { year: 2027, month: 3, day: 1 }.plus_days(day) else panic("that's a date")}"
-}
 
 data Crop {
   path: Text,
@@ -33,13 +29,13 @@ data Owed {
 }
 
 // `february` is the warmth of each day from February 19 to 28. Every other day has 10.
-data Model { crops: List<Crop> = [], owed: List<Owed> = [], february: Int = 10, today: Int = 0 }
+data Model { crops: List<Crop> = [], owed: List<Owed> = [], february: Int = 10, today: Int = 1 }
 
 fn Crop.day_with(self, warmth: Int, february: Int) -> Int {
   var day = @emerged else @planted, grown = if @emerged is none { 0 } else { 50 }
   while grown < warmth {
     day += 1
-    grown += if -10 <= day <= -1 { february } else { 10 }
+    grown += if -9 <= day <= 0 { february } else { 10 }
   }
 
   day
@@ -88,7 +84,7 @@ fn Model.list(self, show: Str, grower: Size?, is_assigned: Bool? = none) -> List
     if is_assigned is some(wanted) and wanted != @crops[owed.crop].is_assigned { continue }
     (status, list) = owed.standing(@today)
     if list == show and (grower is none or grower == @crops[owed.crop].grower) {
-      lines.push("f{owed.crop} {owed.stage} {date(owed.window.0)} {date(owed.window.1)} {status}")
+      lines.push("f{owed.crop} {owed.stage} {march(owed.window.0)} {march(owed.window.1)} {status}")
     }
   }
 
@@ -106,7 +102,7 @@ fn Owed.usable(self, today: Int) -> List<Int> {
   days
 }
 
-// Room is scarce, so that three fields can compete for it.
+// Room is scarce, so that three fields can compete for it. March 1 is a Monday.
 const week: List<Int> = [1, 0, 0, 2, 0, 1, 0]
 const plan_days = 8
 
@@ -117,8 +113,8 @@ fn Model.plan(self) -> List<Text> {
     .filter(it => @crops[it.crop].is_assigned and it.standing(today).1 == "pending")
     .sorted_by(it => (it.rank(today), it.crop, it.stage[..]))
   for day in today..today + plan_days {
-    room = max(week[day % 7] - @owed.count(it => it.visits.has(day)), 0)
-    lines.push("{date(day)} has room for {room}")
+    room = max(week[(day - 1) % 7] - @owed.count(it => it.visits.has(day)), 0)
+    lines.push("{march(day)} has room for {room}")
     able = waiting.filter(it => it.usable(today).has(day))
     by_urgency = able.sorted_by(it => it.usable(today).max() else panic("it can use this day"))
     for taken in by_urgency.first_items(room) {
@@ -167,16 +163,16 @@ fn Model.act(edit self, office: TestClient, action: Action) {
       set_weather(office, "{10 + @february}")
     }
     :emerge(at, ago) => {
-      @crops[at].emerged = -5 - ago
-      expect observe(office, @crops[at].path, "VE", date(-5 - ago)).status() == 200
+      @crops[at].emerged = -4 - ago
+      expect observe(office, @crops[at].path, "VE", "{march(-4 - ago)}").status() == 200
     }
     :unsee(at) => {
       expected = if @crops[at].emerged.take() is none { 404 } else { 204 }
       expect office.delete("{@crops[at].path}/stages/VE/observation").status() == expected
     }
     :replant(at, ago) => {
-      @crops[at].planted = -15 - ago
-      expect office.patch(@crops[at].path, `{"planted_on":"` + date(-15 - ago) + `"}`).status()
+      @crops[at].planted = -14 - ago
+      expect office.patch(@crops[at].path, `{"planted_on":"` + "{march(-14 - ago)}" + `"}`).status()
         == 200
     }
     :go(at, ago) => {
@@ -184,7 +180,7 @@ fn Model.act(edit self, office: TestClient, action: Action) {
       edit owed =
         @owed.first_where(it => it.crop == at and it.stage == "V4") else panic("it's owed")
       expected = if owed.visits.has(day) { 409 } else { 201 }
-      expect visit(office, @crops[at].path, "V4", date(day)).status() == expected
+      expect visit(office, @crops[at].path, "V4", "{march(day)}").status() == expected
       owed.visits.push(day)
     }
     :assign_or_unassign(at) => {
@@ -211,8 +207,8 @@ fn compare_after_each(actions: [Action]) {
   with_server(() => {
     var office = stocked_office(), growers = [sign_up("ann"), sign_up("bo")]
     var model = Model {}
-    for at, planted in [-21, -21, -17] {
-      path = plant(growers[at % 2], date(planted), "f{at}")
+    for at, planted in [-20, -20, -16] {
+      path = plant(growers[at % 2], "{march(planted)}", "f{at}")
       model.crops.push(Crop { path, grower: at % 2, planted })
       for stage in ["V4", "R1"] { model.owed.push(Owed { crop: at, stage }) }
     }

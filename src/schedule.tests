@@ -1,15 +1,11 @@
-import ./calendar
-
-fn date(number: Int) -> Date {
-  calendar.days_after(Date { year: 2027, month: 2, day: 26 }, number)
-}
+import ./march { march, march_days }
 
 fn span(first: Int, last: Int) -> Window? {
-  if last < first { none } else { Window { opens: date(first), closes: date(last) } }
+  if last < first { none } else { march_days(first, last) }
 }
 
 fn days_with(rooms: [Size]) -> List<Day> {
-  List.filled_by(rooms.size, at => Day { date: date(at), room: rooms[at] })
+  List.filled_by(rooms.size, at => Day { date: march(at), room: rooms[at] })
 }
 
 test "a day takes the visits whose last day is soonest, even if that's after the plan ends" {

@@ -1,11 +1,12 @@
 // These tests break each rule in `State.rules` on purpose. The routes never do, so nothing else
 // would notice if a rule were weakened or removed.
+import ./march { march }
 import ./place { Place }
 import ./promise { Visit, Window }
 import ./variety { Stage }
 import ./warmth { GrowingRange }
 
-const day = Date { year: 2027, month: 3, day: 1 }
+const day = march(1)
 
 fn maize() -> Variety {
   Variety {
