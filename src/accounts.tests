@@ -1,9 +1,8 @@
-import json
 import tasks
 import server/scenarios { TestClient, kill, start }
 import ./scene {
-  admin, agenda, approval_of, field_body, hire, maize, newcomer, outcome, plant, sign_up,
-  stocked_office, with_server,
+  admin, agenda, approval_of, field_body, give_role, hire, id_of, newcomer, outcome, plant,
+  save_maize, sign_up, stocked_office, with_server,
 }
 
 with scenarios
@@ -14,13 +13,13 @@ test "the office gives out roles up to its own, and an admin can take them back"
     listed = olga.get("/members")
     (olga_id, ana_id) = (listed.text_at("items.1.id"), listed.text_at("items.2.id"))
     expect listed.text_at("items.2.role") == "agronomist"
-    expect ana.put("/varieties/maize", maize).status() == 403
+    expect save_maize(ana).status() == 403
     expect ana.put("/members/{ana_id}/role", `{"role":"office"}`).status() == 403
     expect olga.put("/members/{ana_id}/role", `{"role":"admin"}`).status() == 403
     expect olga.put("/members/{ana_id}/role", `{"role":"office"}`).status() == 204
-    expect ana.put("/varieties/maize", maize).status() == 200
+    expect save_maize(ana).status() == 200
     expect admin().put("/members/{olga_id}/role", `{"role":"grower"}`).status() == 204
-    expect olga.put("/varieties/maize", maize).status() == 403
+    expect save_maize(olga).status() == 403
   })
 }
 
@@ -58,8 +57,7 @@ test "a change of role leaves approval as it was" {
     _ = office.put(approval_of(office, "ann"), "")
     for role in ["agronomist", "office", "grower"] {
       for name in ["ann", "bo"] {
-        path = approval_of(office, name).replace("approval", "role")
-        expect office.put(path, json.object().put("role", role).finish()).status() == 204
+        expect give_role(office, id_of(office, name), role).status() == 204
       }
 
       expect approved(office) == ["ann"]

@@ -1,8 +1,8 @@
 import tasks
 import server/scenarios { TestClient, kill, start }
 import ./scene {
-  agenda, office_with_one_visit, paged_agenda, assign_to, give_role, hire, id_of, outcome, plant,
-  sign_up, stocked_office, visit, with_server,
+  agenda, assign_to, give_role, hire, id_of, outcome, paged_agenda, plant, sign_up, stocked_office,
+  v4, ve, visit, with_server,
 }
 
 with scenarios
@@ -123,7 +123,7 @@ fn field_names(client: TestClient, agronomist: Str) -> Text {
 
 test "lists can be narrowed to an agronomist's fields, or to those that have none" {
   with_server(() => {
-    (office, ann, bob) = (office_with_one_visit(), sign_up("ann"), sign_up("bob"))
+    (office, ann, bob) = (stocked_office([ve, v4]), sign_up("ann"), sign_up("bob"))
     (ana, bruno) = (hire("ana", "agronomist"), hire("bruno", "agronomist"))
     ana_id = id_of(office, "ana")
     _ = assign_to(office, plant(ann, "2027-02-10", "A"), ana_id)

@@ -30,15 +30,16 @@ test "a calendar needs seven numbers from 0 to 20, and at most 366 dates" {
     wrong: List<Text> = [
       `{"days_off":[]}`,
       `{"visits_per_day":[4,4,4,4,4,0,0]}`,
-      usual.replace("[]", "null"),
-      usual.replace("[]", `["2027-02-29"]`),
+      `{"visits_per_day":[4,4,4,4,4,0,0],"days_off":null}`,
+      `{"visits_per_day":[4,4,4,4,4,0,0],"days_off":["2027-02-29"]}`,
+      `{"visits_per_day":[4,4,4,4,4,0],"days_off":[]}`,
+      `{"visits_per_day":[4,4,4,4,4,0,0,0],"days_off":[]}`,
+      `{"visits_per_day":[4,4,4,4,4,0,21],"days_off":[]}`,
+      `{"visits_per_day":[4,4,4,4,4,0,-1],"days_off":[]}`,
+      `{"visits_per_day":[4,4,4,4,4,0,1.5],"days_off":[]}`,
     ]
 
-    for body in wrong
-        + ["0", "0,0,0", "0,21", "0,-1", "0,1.5"].map(weekend => usual.replace("0,0", weekend)) {
-      expect ana.put("/members/me/calendar", body).status() == 400
-    }
-
+    for body in wrong { expect ana.put("/members/me/calendar", body).status() == 400 }
     expect ana.get("/members/me/calendar").body == usual
     for (count, status) in [(366, 200), (367, 400)] {
       expect set_calendar(ana, "me", [0; 7], List.filled(count, "2027-03-02")).status() == status

@@ -1,8 +1,8 @@
 import server/scenarios { day, wait }
 import ./role { Role }
 import ./scene {
-  admin, agenda, field_body, hire, maize, observe, outcome, place_at, plant, set_weather, sign_up,
-  stocked_office, visit, with_server,
+  admin, agenda, field_body, hire, observe, outcome, place_at, plant, save_maize, set_weather,
+  sign_up, stocked_office, visit, with_server,
 }
 
 with scenarios
@@ -46,7 +46,7 @@ test "a field needs a known variety and a station" {
   with_server(() => {
     (ann, body) = (sign_up("ann"), field_body("north", "2027-02-19"))
     expect ann.post("/fields", body).text_at("field") == "variety"
-    _ = admin().put("/varieties/maize", maize)
+    _ = save_maize(admin())
     expect ann.post("/fields", body).text_at("error") == "no_stations"
   })
 }

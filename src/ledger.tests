@@ -1,6 +1,6 @@
 import server/scenarios { TestClient }
 import ./scene {
-  admin, maize, plant, reading, sign_up, station_at, stocked_office, upload, with_server,
+  admin, plant, reading, save_maize, save_station, sign_up, stocked_office, upload, with_server,
 }
 
 with scenarios
@@ -18,7 +18,7 @@ test "a gap is filled from the nearest station that has the day, or else from th
       ("edge", "-12.89"),
       ("beyond", "-12.91"),
     ] {
-      _ = office.put("/stations/{code}", station_at(latitude))
+      _ = save_station(office, code, latitude)
       readings = dates[..at + 2].map(date => reading(date, "{20 + 2 * at}", "30"))
       for _ in 0..2 { expect upload(office, code, readings).status() == 204 }
     }
@@ -43,8 +43,8 @@ test "a gap is filled from the nearest station that has the day, or else from th
 test "a field with no station nearby gets the nearest one's averages for each month" {
   with_server(() => {
     (office, ann) = (admin(), sign_up("ann"))
-    _ = office.put("/varieties/maize", maize)
-    _ = office.put("/stations/far", station_at("-20").replace(`[{"low":15`, `[{"low":25`))
+    _ = save_maize(office)
+    _ = save_station(office, "far", "-20", lows: [25] + List.filled(11, 15))
     _ = upload(office, "far", [reading("2027-01-31", "30", "30")])
     field = plant(ann, "2027-01-30")
     ledger = json.decode<Ledger>(ann.get("{field}/warmth?through=2027-02-01").body)
@@ -65,9 +65,7 @@ test "only the ten nearest stations are used, even if the eleventh alone has the
     field = plant(office, "2027-02-27")
 
     // "home" is the nearest, and then the codes run backward, so "s1" is tenth and "s0" eleventh.
-    for at in 0..10 {
-      _ = office.put("/stations/s{at}", station_at("-12.1{9 - at}"))
-    }
+    for at in 0..10 { _ = save_station(office, "s{at}", "-12.1{9 - at}") }
 
     _ = upload(office, "s1", [reading("2027-02-28", "20", "30")])
     expect upload(office, "s0", [reading("2027-03-01", "20", "30")]).status() == 204
@@ -80,7 +78,7 @@ test "stations at the same distance go by their codes, whichever was added first
     office = stocked_office()
     field = plant(office, "2027-02-26")
     for at in reverse 0..10 {
-      _ = office.put("/stations/a{at}", station_at("-12"))
+      _ = save_station(office, "a{at}", "-12")
       _ = upload(office, "a{at}", [reading("2027-02-27", "20", "30")])
     }
 

@@ -2,8 +2,8 @@ import server/scenarios { TestClient, day, wait }
 import ./march { march, march_days }
 import ./promise { Cause, Visit }
 import ./scene {
-  hire, office_with_one_visit, reading, set_weather, upload, agenda, observe, plant, stocked_office,
-  visit, wait_for_forecasts, with_server,
+  agenda, hire, observe, plant, reading, set_weather, stocked_office, upload, v4, ve, visit,
+  wait_for_forecasts, with_server,
 }
 
 with scenarios
@@ -74,7 +74,7 @@ fn set_days(office: TestClient, degrees: Str, dates: [Str]) {
 
 test "nobody is blamed if an observation cuts short a window that weather returned to" {
   with_server(() => {
-    office = office_with_one_visit()
+    office = stocked_office([ve, v4])
     field = plant(office, "2027-02-19")
     wait(day * 2)
     for degrees in ["30", "20"] { set_weather(office, degrees) }
@@ -91,7 +91,7 @@ test "nobody is blamed if an observation cuts short a window that weather return
 
 test "neither an observation nor a correction excuses a window that had run its course" {
   with_server(() => {
-    office = office_with_one_visit()
+    office = stocked_office([ve, v4])
     (a, b) = (plant(office, "2027-02-19"), plant(office, "2027-02-19"))
     set_weather(office, "30")
     wait(day * 8)
@@ -105,7 +105,7 @@ test "neither an observation nor a correction excuses a window that had run its 
 
 test "an observation that only withdraws other windows is no excuse" {
   with_server(() => {
-    office = office_with_one_visit()
+    office = stocked_office([ve, v4])
     field = plant(office, "2027-02-20")
     set_days(office, "30", ["2027-02-28"])
     wait(day * 2)
@@ -123,7 +123,7 @@ test "an observation that only withdraws other windows is no excuse" {
 
 test "an observation that takes an overdue visit's last day is an excuse" {
   with_server(() => {
-    office = office_with_one_visit()
+    office = stocked_office([ve, v4])
     field = plant(office, "2027-02-10")
     wait(day * 2)
     set_days(office, "30", ["2027-02-27", "2027-02-28"])
@@ -137,7 +137,7 @@ test "an observation that takes an overdue visit's last day is an excuse" {
 
 test "a window that weather returns to once it's over isn't the one to be blamed over" {
   with_server(() => {
-    office = office_with_one_visit()
+    office = stocked_office([ve, v4])
     field = plant(office, "2027-02-19")
     set_weather(office, "30")
     wait(day * 7)
@@ -228,7 +228,7 @@ test "of the windows that were announced in time, the latest forecast's is named
 
 test "a window that lapsed before it closed is put down to the weather" {
   with_server(() => {
-    office = office_with_one_visit()
+    office = stocked_office([ve, v4])
     _ = plant(office, "2027-02-09")
     set_weather(office, "30")
     wait(day * 4)
@@ -240,7 +240,7 @@ test "a window that lapsed before it closed is put down to the weather" {
 
 test "a lapse is no excuse if the next window came in time" {
   with_server(() => {
-    office = office_with_one_visit()
+    office = stocked_office([ve, v4])
     _ = plant(office, "2027-02-10")
     _ = upload(office, "home", [27, 28].map(number => reading("2027-02-{number}", "30", "30")))
     wait(day * 3)
@@ -253,7 +253,7 @@ test "a lapse is no excuse if the next window came in time" {
 
 test "an observation withdraws a window before it can lapse" {
   with_server(() => {
-    (office, ana) = (office_with_one_visit(), hire("ana", "agronomist"))
+    (office, ana) = (stocked_office([ve, v4]), hire("ana", "agronomist"))
     field = plant(office, "2027-02-09")
     set_weather(office, "30")
     wait(day)

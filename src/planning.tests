@@ -2,7 +2,8 @@
 import json
 import server/scenarios { TestClient, day, set_disk_fault, wait }
 import ./scene {
-  maize, observe, plant, stocked_office, upload_ten_days, visit, wait_for_forecasts, with_server,
+  Stage, observe, plant, r1, save_maize, stocked_office, upload_ten_days, v4, ve, visit,
+  wait_for_forecasts, with_server,
 }
 
 with scenarios
@@ -41,7 +42,7 @@ test "a change that moves nothing itself doesn't withdraw what pending weather m
       reply = match change {
         :observation => observe(office, path, "VE", "2027-02-13")
         :field_corrected => office.patch(path, `{"place":{"latitude":-12.1,"longitude":-55}}`)
-        :variety_corrected => office.put("/varieties/maize", maize.replace("600", "700"))
+        :variety_corrected => save_maize(office, [ve, v4, Stage { ..r1, warmth: 700 }])
       }
 
       expect reply.status() == 200
@@ -62,7 +63,7 @@ test "a change that does move a window is announced after the pending weather" {
       reply = match change {
         :observation => observe(office, path, "VE", "2027-02-15")
         :field_corrected => office.patch(path, `{"planted_on":"2027-02-10"}`)
-        :variety_corrected => office.put("/varieties/maize", maize.replace("200", "220"))
+        :variety_corrected => save_maize(office, [ve, Stage { ..v4, warmth: 220 }, r1])
       }
 
       expect reply.status() == 200
@@ -85,7 +86,7 @@ test "daily warmth that's from before a variety's correction says that it's upda
   with_server(() => {
     office = stocked_office()
     field = before_the_sweep(office, path => {
-      _ = office.put("/varieties/maize", maize.replace(`"base":10`, `"base":5`))
+      _ = save_maize(office, base: 5)
       stale = office.get("{path}/warmth")
       expect stale.json_at("total") == "110.00" and stale.json_at("is_updating") == "true"
     })

@@ -1,7 +1,7 @@
 import server/scenarios { Reply, TestClient, day, wait }
 import ./scene {
-  assign_to, give_role, hire, id_of, office_with_one_visit, outcome, plant, set_calendar,
-  set_weather, sign_up, visit, with_server,
+  Stage, assign_to, give_role, hire, id_of, outcome, plant, r1, save_maize, set_calendar,
+  set_weather, sign_up, stocked_office, v4, ve, visit, with_server,
 }
 
 with scenarios
@@ -10,7 +10,7 @@ data Firm { office: TestClient, ann: TestClient, ana: TestClient, fields: List<T
 
 // Ann plants the fields A, B and so on, on these days of February, and they're assigned to Ana.
 fn firm_with(plantings: [Int]) -> Firm {
-  (office, ann, ana) = (office_with_one_visit(), sign_up("ann"), hire("ana", "agronomist"))
+  (office, ann, ana) = (stocked_office([ve, v4]), sign_up("ann"), hire("ana", "agronomist"))
   fields = List.filled_by(plantings.size, at => {
     plant(ann, "2027-02-{plantings[at].zero_pad(2)}", "ABCDEFG"[at..at + 1])
   })
@@ -174,9 +174,8 @@ test "an overdue visit is ranked and planned by the days before its window lapse
 test "each of a field's visits takes a place, and one that's out of reach is left out" {
   with_server(() => {
     Firm { office, ana, .. } = firm_with([])
-    three =
-      scene.maize.replace(`"warmth":50`, `"warmth":195,"visit_span":45`).replace("600", "9000")
-    expect office.put("/varieties/maize", three).status() == 200
+    three = [Stage { ..ve, warmth: 195, visit_span: 45 }, v4, Stage { ..r1, warmth: 9000 }]
+    expect save_maize(office, three).status() == 200
     _ = assign_to(office, plant(office, "2027-02-10", "A"), id_of(office, "ana"))
     _ = set_calendar(ana, "me", [1; 7])
     expect ana.get("/visits").text_at("items.2.visit.status") == "out_of_reach"

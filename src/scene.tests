@@ -1,6 +1,6 @@
 // Helpers for the tests that run the real server on a simulated network, disk and clock. A scene
 // begins on 2027-03-01, at 06:00 in Brasília.
-import json
+import json { Json }
 import server/scenarios { Reply, TestClient, anonymous, as_user, becomes_true }
 import ./main
 
@@ -49,31 +49,44 @@ pub fn hire(name: Str, role: Str) -> TestClient {
   as_user(name).with_login(joined)
 }
 
-pub const maize: Str = `{"growing_range":{"base":10,"cap":30},"stages":[{"code":"VE","warmth":50},{"code":"V4","warmth":200,"visit_span":40},{"code":"R1","warmth":600,"visit_span":60}]}`
-pub const short_maize: Text = maize.replace(`,{"code":"R1","warmth":600,"visit_span":60}`, "")
+pub data Stage is Json { code: Text, warmth: Int, visit_span: Int? = none }
+
+pub const ve = Stage { code: "VE", warmth: 50 }
+pub const v4 = Stage { code: "V4", warmth: 200, visit_span: 40 }
+pub const r1 = Stage { code: "R1", warmth: 600, visit_span: 60 }
+
+pub fn save_maize(
+  office: TestClient,
+  stages: [Stage] = [ve, v4, r1],
+  base: Int = 10,
+  cap: Int = 30,
+) -> Reply {
+  range = json.object().put("base", base).put("cap", cap)
+  body = json.object().object("growing_range", range).put("stages", stages)
+  office.put("/varieties/maize", body.finish())
+}
 
 // Every place in the scenes is on one meridian, where a degree is 111 km.
 pub fn place_at(latitude: Str) -> Text { `{"latitude":` + latitude + `,"longitude":-55}` }
 
-// Its averages give maize 10 degree-days a day, all year.
-pub fn station_at(latitude: Str) -> Text {
-  months = List.filled(12, `{"low":15,"high":25}`).join(",")
-  `{"place":` + place_at(latitude) + `,"monthly_averages":[` + months + `]}`
+// `lows` has each month's average low, and every high is 25 °C. The usual ones give maize 10
+// degree-days a day.
+pub fn save_station(
+  office: TestClient,
+  code: Str,
+  latitude: Str = "-12",
+  lows: [Int] = [15; 12],
+) -> Reply {
+  months = lows.map(low => json.object().put("low", low).put("high", 25).finish()).join(",")
+  body = `{"place":` + place_at(latitude) + `,"monthly_averages":[` + months + `]}`
+  office.put("/stations/{code}", body)
 }
 
 // Supplies the variety "maize" and the station "home".
-pub fn stocked_office() -> TestClient {
+pub fn stocked_office(stages: [Stage] = [ve, v4, r1]) -> TestClient {
   office = admin()
-  expect office.put("/varieties/maize", maize).status() == 200
-  expect office.put("/stations/home", station_at("-12")).status() == 200
-  office
-}
-
-// The same, but V4 is the only stage that has a visit.
-pub fn office_with_one_visit() -> TestClient {
-  office = admin()
-  expect office.put("/varieties/maize", short_maize).status() == 200
-  expect office.put("/stations/home", station_at("-12")).status() == 200
+  expect save_maize(office, stages).status() == 200
+  expect save_station(office, "home").status() == 200
   office
 }
 

@@ -1,5 +1,5 @@
 import server/scenarios { wait }
-import ./scene { reading, station_at, stocked_office, upload, with_server }
+import ./scene { reading, save_station, stocked_office, upload, with_server }
 
 with scenarios
 
@@ -31,7 +31,7 @@ test "one bad reading refuses the whole upload" {
 
     expect upload(office, "nowhere", [good]).status() == 404
     expect office.get("/stations/home/readings").int_at("items.size") == 0
-    expect office.put("/stations/space", station_at("-91")).status() == 400
+    expect save_station(office, "space", "-91").status() == 400
   })
 }
 

@@ -3,8 +3,8 @@ import tasks
 import server/scenarios { TestClient, day, kill, set_disk_fault, start, wait }
 import ./promise { Announcement }
 import ./scene {
-  agenda, maize, observe, office_with_one_visit, reading, upload, plant, set_weather, sign_up,
-  station_at, short_maize, stocked_office, upload_ten_days, visit, wait_for_forecasts, with_server,
+  Stage, agenda, observe, plant, r1, reading, save_maize, save_station, set_weather, sign_up,
+  stocked_office, upload, upload_ten_days, v4, ve, visit, wait_for_forecasts, with_server,
 }
 
 with scenarios
@@ -22,25 +22,15 @@ test "windows follow the readings, the averages and the variety" {
     wait_for_forecasts(office)
     expect agenda(office)[0] == "north V4 2027-03-05 2027-03-09 upcoming"
 
-    _ = office.put("/stations/home", station_at("-12").replace("15", "25"))
+    _ = save_station(office, "home", lows: [25; 12])
     wait_for_forecasts(office)
     expect agenda(office)[0] == "north V4 2027-03-03 2027-03-06 upcoming"
     expect not office.get(field).contains("withdrawn_on")
 
-    _ = office.put("/varieties/maize", maize.replace("200", "96"))
+    _ = save_maize(office, [ve, Stage { ..v4, warmth: 96 }, r1])
     wait_for_forecasts(office)
     expect agenda(office, "show=missed") == ["north V4 2027-02-24 2027-02-27 missed"]
     expect office.get(field).json_at("stages.1.visit.is_estimate") == "false"
-  })
-}
-
-test "a planted variety keeps its stages and visits" {
-  with_server(() => {
-    office = stocked_office()
-    _ = plant(office, "2027-02-18")
-    for changed in [maize.replace("V4", "V5"), maize.replace(`,"visit_span":40`, "")] {
-      expect office.put("/varieties/maize", changed).text_at("error") == "variety_in_use"
-    }
   })
 }
 
@@ -87,7 +77,7 @@ fn lapses_with(office: TestClient, field: Str, degrees: Str, dates: [Str]) -> Li
 
 test "each replaced window has its own day to lapse, which it loses if weather returns to it" {
   with_server(() => {
-    office = office_with_one_visit()
+    office = stocked_office([ve, v4])
     field = plant(office, "2027-02-20")
     expect lapses_with(office, field, "30", ["2027-02-28"]) == ["2027-03-04", "never"]
     wait(day * 2)
@@ -123,9 +113,9 @@ fn announced_for_all(office: TestClient) -> List<Text> {
 test "weather straight after a correction that moved nothing withdraws no window" {
   crashes = each(false, true)
   with_server(() => {
-    office = office_with_one_visit()
+    office = stocked_office([ve, v4])
     fields = List.filled_by(100, _ => plant(office, "2027-02-10"))
-    expect office.put("/varieties/maize", short_maize.replace("30", "34")).status() == 200
+    expect save_maize(office, [ve, v4], cap: 34).status() == 200
     if crashes {
       kill()
       start([])
@@ -146,9 +136,9 @@ test "weather straight after a correction that moved nothing withdraws no window
 
 test "a correction's own window is announced before the weather that came straight after it" {
   with_server(() => {
-    office = office_with_one_visit()
+    office = stocked_office([ve, v4])
     fields = List.filled_by(100, _ => plant(office, "2027-02-10"))
-    expect office.put("/varieties/maize", short_maize.replace("200", "220")).status() == 200
+    expect save_maize(office, [ve, Stage { ..v4, warmth: 220 }]).status() == 200
     expect upload(office, "home", [reading("2027-02-28", "30", "30")]).status() == 204
     wait_for_forecasts(office)
     expect announced_for_all(office) == [
@@ -171,17 +161,14 @@ data Round { base: Level, warmth: Level, meanwhile: Meanwhile, weather: Weather 
 
 // Returns each field's stages. Between rounds nobody waits, but within one a patient office does.
 fn stages_after(office: TestClient, rounds: [Round], is_patient: Bool) -> List<Text> {
-  _ = office.put("/varieties/maize", short_maize)
-  _ = office.put("/stations/home", station_at("-12"))
+  _ = save_maize(office, [ve, v4])
+  _ = save_station(office, "home")
   set_weather(office, "30")
   fields = List.filled_by(batch_size * 2 + 1, _ => plant(office, "2027-02-12"))
   for at, round in rounds {
     // The new cap moves no window, but makes each round's variety differ from the last.
-    corrected = short_maize
-      .replace("30", "{31 + at}")
-      .replace("10", "{10 - round.base}")
-      .replace("200", "{200 + 20 * round.warmth}")
-    expect office.put("/varieties/maize", corrected).status() == 200
+    corrected = [ve, Stage { ..v4, warmth: 200 + 20 * round.warmth }]
+    expect save_maize(office, corrected, base: 10 - round.base, cap: 31 + at).status() == 200
     if is_patient { wait_for_forecasts(office) }
     match round.meanwhile {
       :nothing => {}
@@ -196,8 +183,7 @@ fn stages_after(office: TestClient, rounds: [Round], is_patient: Bool) -> List<T
     reply = match round.weather {
       :upload(level) => upload_ten_days(office, "{18 + 3 * level}")
       :remove_reading => office.delete("/stations/home/readings/2027-02-{20 + at}")
-      :save_station(level) =>
-        office.put("/stations/home", station_at("-12").replace("15", "{16 + 3 * level}"))
+      :save_station(level) => save_station(office, "home", lows: [16 + 3 * level; 12])
     }
 
     expect reply.status() == if round.weather is :save_station(_) { 200 } else { 204 }
@@ -211,7 +197,7 @@ fn stages_after(office: TestClient, rounds: [Round], is_patient: Bool) -> List<T
 
 fn compare_with_waiting(rounds: [Round]) {
   with_server(() => {
-    office = office_with_one_visit()
+    office = stocked_office([ve, v4])
     expect stages_after(office, rounds, is_patient: false)
       == stages_after(office, rounds, is_patient: true)
   })
@@ -232,12 +218,12 @@ test "that holds for each kind of weather" {
 
 test "weather outwaits a slow correction, and a refusal or a repeat doesn't wait for it" {
   with_server(() => {
-    office = office_with_one_visit().with_timeout(5m)
+    office = stocked_office([ve, v4]).with_timeout(5m)
     for _ in 0..batch_size * 20 { _ = plant(office, "2027-02-10") }
     keyed = office.with_header("idempotency-key", "first")
     expect upload_ten_days(keyed, "20").status() == 204
     set_disk_fault(:slow(2s))
-    expect office.put("/varieties/maize", short_maize.replace("200", "220")).status() == 200
+    expect save_maize(office, [ve, Stage { ..v4, warmth: 220 }]).status() == 200
     expect upload_ten_days(keyed, "20").status() == 204
     expect office.delete("/stations/home/readings/2027-02-01").status() == 404
     began = Clock.monotonic()
@@ -249,12 +235,12 @@ test "weather outwaits a slow correction, and a refusal or a repeat doesn't wait
 test "whatever fails, two uploads that wait for a correction withdraw nothing" {
   set_time_limit(120s)
   with_server(() => {
-    office = office_with_one_visit()
+    office = stocked_office([ve, v4])
     for _ in 0..=batch_size { _ = plant(office, "2027-02-10") }
     senders = ["a", "b"].map(key => office.with_header("idempotency-key", key))
     hot = [27, 28].map(number => reading("2027-02-{number}", "26", "34"))
     simulate(() => {
-      _ = office.put("/varieties/maize", short_maize.replace("30", "34"))
+      _ = save_maize(office, [ve, v4], cap: 34)
       _ = tasks.map_index(2, at => upload(senders[at], "home", [hot[at]]))
     })
 

@@ -2,9 +2,9 @@ import tasks
 import server/scenarios { TestClient, day, power_loss, start, wait, write_file }
 import ./main
 import ./scene {
-  admin, agenda, hire, maize, office_with_one_visit, observe, paged_agenda, plant, reading,
-  station_at, upload, set_weather, sign_up, stocked_office, upload_ten_days, visit,
-  wait_for_forecasts, with_server,
+  Stage, admin, agenda, hire, observe, paged_agenda, plant, r1, reading, save_maize, save_station,
+  set_weather, sign_up, stocked_office, upload, upload_ten_days, v4, ve, visit, wait_for_forecasts,
+  with_server,
 }
 
 with scenarios
@@ -88,7 +88,7 @@ test "an overdue visit stays in the pending list until its last announced day is
 
 test "an overdue visit is missed once its old window lapses, but is on time if it's made in it" {
   with_server(() => {
-    office = office_with_one_visit()
+    office = stocked_office([ve, v4])
     field = plant(office, "2027-02-09")  // announced for March 1 to 5
     set_weather(office, "30")
     shown = office.get(field)
@@ -122,7 +122,7 @@ test "a window that closes tonight comes before an overdue visit that has days t
 test "a stage that the season is too cold for is listed last, with no window" {
   with_server(() => {
     (office, ann) = (stocked_office(), sign_up("ann"))
-    _ = office.put("/varieties/maize", maize.replace("600", "9000"))
+    _ = save_maize(office, [ve, v4, Stage { ..r1, warmth: 9000 }])
     field = plant(ann, "2027-02-10")
     expect ann.get("/visits").json_at("items.1.visit")
       == `{"status":"out_of_reach","is_estimate":true,"made":[],"announced":[]}`
@@ -142,7 +142,7 @@ test "a window that opens on measured days and closes on estimated ones is an es
     expect estimate_marks(office, field) == "stage false, window true, listed true"
 
     // The last day is first filled from a neighbor, and then measured.
-    _ = office.put("/stations/near", station_at("-12.2"))
+    _ = save_station(office, "near", "-12.2")
     _ = upload(office, "home", [reading("2027-03-01", "30", "30")])
     _ = upload(office, "near", [reading("2027-03-02", "30", "30")])
     expect estimate_marks(office, field) == "stage false, window true, listed true"
