@@ -2,8 +2,7 @@ import server/scenarios { TestClient, day, wait }
 import ./march { march, march_days }
 import ./promise { Cause, Visit }
 import ./scene {
-  agenda, hire, observe, plant, reading, set_weather, stocked_office, upload, v4, ve, visit,
-  wait_for_forecasts, with_server,
+  agenda, hire, observe, plant, set_weather, stocked_office, v4, ve, visit, with_server,
 }
 
 with scenarios
@@ -67,11 +66,6 @@ fn verdict(client: TestClient, field: Str) -> Text {
     .join(" ")
 }
 
-fn set_days(office: TestClient, degrees: Str, dates: [Str]) {
-  expect upload(office, "home", dates.map(date => reading(date, degrees, degrees))).status() == 204
-  wait_for_forecasts(office)
-}
-
 test "nobody is blamed if an observation cuts short a window that weather returned to" {
   with_server(() => {
     office = stocked_office([ve, v4])
@@ -107,11 +101,11 @@ test "an observation that only withdraws other windows is no excuse" {
   with_server(() => {
     office = stocked_office([ve, v4])
     field = plant(office, "2027-02-20")
-    set_days(office, "30", ["2027-02-28"])
+    set_weather(office, "30", ["2027-02-28"])
     wait(day * 2)
-    set_days(office, "30", ["2027-03-02"])
+    set_weather(office, "30", ["2027-03-02"])
     wait(day * 5)
-    set_days(office, "20", ["2027-02-28", "2027-03-02"])
+    set_weather(office, "20", ["2027-02-28", "2027-03-02"])
     wait(day * 4)
     expect observe(office, field, "V4", "2027-03-12").status() == 200
     wait(day * 5)
@@ -126,7 +120,7 @@ test "an observation that takes an overdue visit's last day is an excuse" {
     office = stocked_office([ve, v4])
     field = plant(office, "2027-02-10")
     wait(day * 2)
-    set_days(office, "30", ["2027-02-27", "2027-02-28"])
+    set_weather(office, "30", ["2027-02-27", "2027-02-28"])
     wait(day * 2)
     expect agenda(office) == ["north V4 2027-02-28 2027-03-04 overdue"]
     _ = observe(office, field, "V4", "2027-02-27")
@@ -242,7 +236,7 @@ test "a lapse is no excuse if the next window came in time" {
   with_server(() => {
     office = stocked_office([ve, v4])
     _ = plant(office, "2027-02-10")
-    _ = upload(office, "home", [27, 28].map(number => reading("2027-02-{number}", "30", "30")))
+    set_weather(office, "30", ["2027-02-27", "2027-02-28"])
     wait(day * 3)
     expect agenda(office) == ["north V4 2027-02-28 2027-03-04 due"]
     wait(day)

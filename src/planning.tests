@@ -1,8 +1,7 @@
 // Changes that reach a field while corrected weather is still on its way there.
-import json
 import server/scenarios { TestClient, day, set_disk_fault, wait }
 import ./scene {
-  Stage, observe, plant, r1, save_maize, stocked_office, upload_ten_days, v4, ve, visit,
+  Stage, announced, observe, plant, r1, save_maize, stocked_office, upload_weather, v4, ve, visit,
   wait_for_forecasts, with_server,
 }
 
@@ -14,7 +13,7 @@ fn before_the_sweep(office: TestClient, change: fn(Str)) -> Text {
   field = plant(office, "2027-02-08")
   for _ in 0..100 { _ = plant(office, "2027-02-08") }
   set_disk_fault(:slow(100ms))
-  expect upload_ten_days(office, "10").status() == 204
+  expect upload_weather(office, "10").status() == 204
   change(field)
 
   // The sweep goes newest first, and hasn't got to the next oldest field either.
@@ -22,14 +21,6 @@ fn before_the_sweep(office: TestClient, change: fn(Str)) -> Text {
   set_disk_fault(:ok)
   wait_for_forecasts(office)
   field
-}
-
-fn announced(client: TestClient, field: Str) -> List<Text> {
-  listed = client.get(field).json_at("stages.1.visit.announced")
-  json.decode<List<promise.Announcement>>(listed).map(it => {
-    standing = if it.withdrawn_on is none { "stands" } else { "withdrawn" }
-    "{it.window.opens} {it.cause.name} {standing}"
-  })
 }
 
 type Change = observation | field_corrected | variety_corrected
@@ -48,8 +39,11 @@ test "a change that moves nothing itself doesn't withdraw what pending weather m
       expect reply.status() == 200
     })
 
-    expect announced(office, field)
-      == ["2027-02-28 field_entered stands", "2027-03-10 weather stands"]
+    expect announced(office.get(field)) == [
+      "2027-02-28 2027-03-04 field_entered, lapses after 2027-03-04",
+      "2027-03-10 2027-03-14 weather",
+    ]
+
     wait(day * 20)
     expect visit(office, field, "V4", "2027-03-04").text_at("visit.status") == "on_time"
   })
@@ -69,10 +63,10 @@ test "a change that does move a window is announced after the pending weather" {
       expect reply.status() == 200
     })
 
-    expect announced(office, field) == [
-      "2027-02-28 field_entered withdrawn",
-      "2027-03-10 weather withdrawn",
-      "2027-03-12 {change.name} stands",
+    expect announced(office.get(field)) == [
+      "2027-02-28 2027-03-04 field_entered, lapses after 2027-03-04, withdrawn on 2027-03-01",
+      "2027-03-10 2027-03-14 weather, withdrawn on 2027-03-01",
+      "2027-03-12 2027-03-16 {change.name}",
     ]
 
     // The first window was withdrawn on March 1, and these visits are only recorded long after.

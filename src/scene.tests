@@ -3,6 +3,7 @@
 import json { Json }
 import server/scenarios { Reply, TestClient, anonymous, as_user, becomes_true }
 import ./main
+import ./promise { Announcement }
 
 pub fn with_server(scene: fn()) {
   scenarios.run(main.main, settings: ["ADMIN_NAME=chief", "ADMIN_PASSWORD=chief password"], scene)
@@ -156,14 +157,29 @@ pub fn wait_for_forecasts(client: TestClient) {
   expect becomes_true(5m, () => client.get("/visits?limit=1").json_at("is_updating") == "false")
 }
 
-// Gives "home" the same temperature all day, from February 19 to 28.
-pub fn upload_ten_days(office: TestClient, degrees: Str) -> Reply {
-  upload(office, "home", List.filled_by(10, at => reading("2027-02-{19 + at}", degrees, degrees)))
+const late_february: List<Text> = List.filled_by(10, at => "2027-02-{19 + at}")
+
+// Gives "home" one temperature all day, on February 19 to 28 unless other dates are given.
+pub fn upload_weather(office: TestClient, degrees: Str, dates: [Text] = late_february) -> Reply {
+  upload(office, "home", dates.map(date => reading(date, degrees, degrees)))
 }
 
-pub fn set_weather(office: TestClient, degrees: Str) {
-  expect upload_ten_days(office, degrees).status() == 204
+// Does the same, and waits until it has reached every field.
+pub fn set_weather(office: TestClient, degrees: Str, dates: [Text] = late_february) {
+  expect upload_weather(office, degrees, dates).status() == 204
   wait_for_forecasts(office)
+}
+
+// A line for each window that was announced for a field's V4. If the reply is a list of fields,
+// `item` says which.
+pub fn announced(reply: Reply, item: Int? = none) -> List<Text> {
+  field = item.map(at => "items.{at}.") else ""
+  json.decode<List<Announcement>>(reply.json_at("{field}stages.1.visit.announced")).map(it => {
+    var line = "{it.window.opens} {it.window.closes} {it.cause.name}"
+    if it.lapses_after is some(last) { line.add(", lapses after {last}") }
+    if it.withdrawn_on is some(on) { line.add(", withdrawn on {on}") }
+    line
+  })
 }
 
 pub fn observe(client: TestClient, field: Str, stage: Str, date: Str) -> Reply {

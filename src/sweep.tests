@@ -1,10 +1,8 @@
-import json
 import tasks
 import server/scenarios { TestClient, day, kill, set_disk_fault, start, wait }
-import ./promise { Announcement }
 import ./scene {
-  Stage, agenda, observe, plant, r1, reading, save_maize, save_station, set_weather, sign_up,
-  stocked_office, upload, upload_ten_days, v4, ve, visit, wait_for_forecasts, with_server,
+  Stage, agenda, announced, observe, plant, r1, reading, save_maize, save_station, set_weather,
+  sign_up, stocked_office, upload, upload_weather, v4, ve, visit, wait_for_forecasts, with_server,
 }
 
 with scenarios
@@ -40,7 +38,7 @@ test "a correction during a sweep reaches the fields that it has already passed"
     count = batch_size * 5
     for _ in 0..count { _ = plant(office, "2027-02-18") }
     set_disk_fault(:slow(100ms))
-    _ = upload_ten_days(office, "22")
+    _ = upload_weather(office, "22")
     set_weather(office, "26")
     expect office.get("/fields").int_at("items.0.stages.1.visit.announced.size") == 3
     expect agenda(office, "limit={count}")
@@ -54,7 +52,7 @@ test "whatever fails, weather that was saved reaches every field" {
     office = stocked_office()
     for _ in 0..=batch_size { _ = plant(office, "2027-02-18") }
     reply = simulate(() => {
-      sent = upload_ten_days(office, "26")
+      sent = upload_weather(office, "26")
       scenarios.wait(2s)
       sent
     })
@@ -67,24 +65,25 @@ test "whatever fails, weather that was saved reaches every field" {
   })
 }
 
-// Gives these days one temperature, and returns when each of the field's V4 windows then lapses.
-fn lapses_with(office: TestClient, field: Str, degrees: Str, dates: [Str]) -> List<Text> {
-  expect upload(office, "home", dates.map(date => reading(date, degrees, degrees))).status() == 204
-  wait_for_forecasts(office)
-  listed = office.get(field).json_at("stages.1.visit.announced")
-  json.decode<List<Announcement>>(listed).map(it => it.lapses_after.map(on => "{on}") else "never")
-}
-
 test "each replaced window has its own day to lapse, which it loses if weather returns to it" {
   with_server(() => {
     office = stocked_office([ve, v4])
     field = plant(office, "2027-02-20")
-    expect lapses_with(office, field, "30", ["2027-02-28"]) == ["2027-03-04", "never"]
+    first: Text = "2027-03-12 2027-03-16 field_entered"
+    second: Text = "2027-03-11 2027-03-15 weather"
+    third: Text = "2027-03-10 2027-03-14 weather"
+    set_weather(office, "30", ["2027-02-28"])
+    expect announced(office.get(field)) == ["{first}, lapses after 2027-03-04", second]
+
     wait(day * 2)
-    expect lapses_with(office, field, "30", ["2027-03-02"]) == ["2027-03-04", "2027-03-06", "never"]
+    set_weather(office, "30", ["2027-03-02"])
+    expect announced(office.get(field))
+      == ["{first}, lapses after 2027-03-04", "{second}, lapses after 2027-03-06", third]
+
     wait(day * 5)
-    expect lapses_with(office, field, "20", ["2027-02-28", "2027-03-02"])
-      == ["never", "2027-03-06", "2027-03-11"]
+    set_weather(office, "20", ["2027-02-28", "2027-03-02"])
+    expect announced(office.get(field))
+      == [first, "{second}, lapses after 2027-03-06", "{third}, lapses after 2027-03-11"]
 
     wait(day * 8)
     expect agenda(office) == ["north V4 2027-03-12 2027-03-16 due"]
@@ -93,21 +92,9 @@ test "each replaced window has its own day to lapse, which it loses if weather r
   })
 }
 
-// A line for each window that was announced for V4. Every field has to have the same ones.
-fn announced_for_all(office: TestClient) -> List<Text> {
-  lists = json.parse(office.get("/fields?limit=100").body)
-    .at("items")
-    .items()
-    .map(
-      field => field.at("stages").item(1).at("visit").at("announced").decode<List<Announcement>>()
-    )
-  expect lists.size == 100 and lists.all(list => list == lists[0])
-  lists[0].map(it => {
-    var line = "{it.window.opens} {it.window.closes} {it.cause.name}"
-    if it.lapses_after is some(last) { line.add(", lapses after {last}") }
-    if it.withdrawn_on is some(on) { line.add(", withdrawn on {on}") }
-    line
-  })
+fn expect_all_announced(office: TestClient, expected: [Text]) {
+  listed = office.get("/fields?limit=100")
+  for item in 0..100 { expect announced(listed, item) == expected }
 }
 
 test "weather straight after a correction that moved nothing withdraws no window" {
@@ -124,10 +111,10 @@ test "weather straight after a correction that moved nothing withdraws no window
     hot = List.filled_by(5, at => reading("2027-02-{24 + at}", "22", "34"))
     expect upload(office, "home", hot).status() == 204
     wait_for_forecasts(office)
-    expect announced_for_all(office) == [
+    expect_all_announced(office, [
       "2027-03-02 2027-03-06 field_entered, lapses after 2027-03-04",
       "2027-02-27 2027-03-02 weather",
-    ]
+    ])
 
     wait(day * 2)
     expect visit(office, fields[0], "V4", "2027-03-03").text_at("visit.status") == "on_time"
@@ -139,13 +126,13 @@ test "a correction's own window is announced before the weather that came straig
     office = stocked_office([ve, v4])
     fields = List.filled_by(100, _ => plant(office, "2027-02-10"))
     expect save_maize(office, [ve, Stage { ..v4, warmth: 220 }]).status() == 200
-    expect upload(office, "home", [reading("2027-02-28", "30", "30")]).status() == 204
+    expect upload_weather(office, "30", ["2027-02-28"]).status() == 204
     wait_for_forecasts(office)
-    expect announced_for_all(office) == [
+    expect_all_announced(office, [
       "2027-03-02 2027-03-06 field_entered, withdrawn on 2027-03-01",
       "2027-03-04 2027-03-08 variety_corrected, lapses after 2027-03-04",
       "2027-03-03 2027-03-07 weather",
-    ]
+    ])
 
     wait(day * 7)
     expect visit(office, fields[0], "V4", "2027-03-08").text_at("visit.status") == "on_time"
@@ -181,7 +168,7 @@ fn stages_after(office: TestClient, rounds: [Round], is_patient: Bool) -> List<T
     }
 
     reply = match round.weather {
-      :upload(level) => upload_ten_days(office, "{18 + 3 * level}")
+      :upload(level) => upload_weather(office, "{18 + 3 * level}")
       :remove_reading => office.delete("/stations/home/readings/2027-02-{20 + at}")
       :save_station(level) => save_station(office, "home", lows: [16 + 3 * level; 12])
     }
@@ -221,13 +208,13 @@ test "weather outwaits a slow correction, and a refusal or a repeat doesn't wait
     office = stocked_office([ve, v4]).with_timeout(5m)
     for _ in 0..batch_size * 20 { _ = plant(office, "2027-02-10") }
     keyed = office.with_header("idempotency-key", "first")
-    expect upload_ten_days(keyed, "20").status() == 204
+    expect upload_weather(keyed, "20").status() == 204
     set_disk_fault(:slow(2s))
     expect save_maize(office, [ve, Stage { ..v4, warmth: 220 }]).status() == 200
-    expect upload_ten_days(keyed, "20").status() == 204
+    expect upload_weather(keyed, "20").status() == 204
     expect office.delete("/stations/home/readings/2027-02-01").status() == 404
     began = Clock.monotonic()
-    expect upload_ten_days(office, "30").status() == 204
+    expect upload_weather(office, "30").status() == 204
     expect Clock.monotonic() - began > 30s
   })
 }

@@ -3,7 +3,7 @@ import server/scenarios { TestClient, day, power_loss, start, wait, write_file }
 import ./main
 import ./scene {
   Stage, admin, agenda, hire, observe, paged_agenda, plant, r1, reading, save_maize, save_station,
-  set_weather, sign_up, stocked_office, upload, upload_ten_days, v4, ve, visit, wait_for_forecasts,
+  set_weather, sign_up, stocked_office, upload, upload_weather, v4, ve, visit, wait_for_forecasts,
   with_server,
 }
 
@@ -230,7 +230,7 @@ test "whatever fails, a visit that races with corrected weather is kept, once an
     field = plant(office, "2027-02-08")
     ana = hire("ana", "agronomist").with_header("idempotency-key", "visit")
     replies = simulate(() => tasks.map_index(2, at => {
-      if at == 0 { upload_ten_days(office, "30") } else { visit(ana, field, "V4", "2027-03-01") }
+      if at == 0 { upload_weather(office, "30") } else { visit(ana, field, "V4", "2027-03-01") }
     }))
 
     wait_for_forecasts(office)
