@@ -149,7 +149,7 @@ test "a correction is refused just if it counts and a hundred have" (attempts: [
   })
 }
 
-test "a grower can remove a field until it has been visited" {
+test "a grower removes a mistaken field, but only the office removes a visited one" {
   with_server(() => {
     (office, ann) = (stocked_office(), sign_up("ann"))
     (mistaken, visited) = (plant(ann, "2027-02-08"), plant(ann, "2027-02-08"))

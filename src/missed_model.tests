@@ -134,7 +134,7 @@ fn compare_all_after(history: [Change], depth: Size) {
 }
 
 // Drawn steps seldom return to a window and then withdraw it.
-test "so is the miss after every short history" {
+test "the miss after every short history is judged by its last chance" {
   set_time_limit(120s)
   compare_all_after([entered], 4)
 }

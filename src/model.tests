@@ -232,13 +232,13 @@ fn compare_after_each(actions: [Action]) {
   })
 }
 
-test "the lists of visits agree with a plain model" (actions: [Action; 10]) {
+test "the lists of visits and the plan agree with a plain model" (actions: [Action; 10]) {
   set_time_limit(120s)
   compare_after_each(actions)
 }
 
 // Drawn actions seldom leave a visit overdue beside one that's due.
-test "they agree on each day while old windows run out" {
+test "the lists and the plan agree with the model on each day while old windows run out" {
   set_time_limit(120s)
   moves: List<Action> = [:weather(each(2, 7, 10)), :replant(0, each(0, 4)), :weather(each(6, 8))]
   compare_after_each(moves + List.filled(14, Action.pass(1)))

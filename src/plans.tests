@@ -137,7 +137,7 @@ test "a plan uses no older window, though a visit in one is still on time" {
   })
 }
 
-test "an overdue visit is only placed once today counts" {
+test "an overdue visit is only placed once today is one of its days left" {
   with_server(() => {
     Firm { office, ana, .. } = firm_with([9, 12])
     set_weather(office, "30")

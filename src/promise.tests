@@ -53,7 +53,7 @@ test "an upcoming or due visit can use what's left of its window, and no older o
     == march_days(11, 11)
 }
 
-test "an overdue visit can use the unbroken run of days that count, beginning today" {
+test "an overdue visit can use the unbroken run of days that it has left, beginning today" {
   promise = promised()
     .moved(march_days(17, 22), :weather, 14)
     .moved(march_days(15, 15), :weather, 14)

@@ -23,7 +23,10 @@ expect fill([], days_with([4])) == Schedule { planned: [[]], unplaced: [] }
 type Offset = Int where 0 <= it <= 5
 type Few = Int where 0 <= it <= 2
 
-test "it's the same as filling the days in order" (drawn: [(Offset, Offset); 9], rooms: [Few; 5]) {
+test "a schedule is the same as filling the days in order" (
+  drawn: [(Offset, Offset); 9],
+  rooms: [Few; 5],
+) {
   spans = drawn.map(((first, length)) => (Int(first), first + length - 1))
   var waiting: List<Size> = List.filled_by(spans.size, at => at), planned = List<List<Size>>()
   for day, room in rooms {

@@ -197,7 +197,7 @@ test "however soon weather follows a correction, it's as if the office had waite
   compare_with_waiting(rounds)
 }
 
-test "that holds for each kind of weather" {
+test "each kind of weather that follows a correction is as if the office had waited" {
   set_time_limit(120s)
   weather: Weather = each(:upload(3), :remove_reading, :save_station(3))
   compare_with_waiting([Round { base: 0, warmth: 1, meanwhile: each(:nothing, :crash), weather }])
