@@ -1,5 +1,5 @@
 import tasks
-import server/scenarios { TestClient, kill, start }
+import server/scenarios { TestClient, day, kill, start, wait }
 import ./scene {
   admin, agenda, approval_of, field_body, give_role, hire, id_of, newcomer, outcome, plant,
   save_maize, sign_up, stocked_office, with_server,
@@ -20,6 +20,28 @@ test "the office gives out roles up to its own, and an admin can take them back"
     expect save_maize(ana).status() == 200
     expect admin().put("/members/{olga_id}/role", `{"role":"grower"}`).status() == 204
     expect save_maize(olga).status() == 403
+  })
+}
+
+test "nobody can demote an admin" {
+  with_server(() => {
+    (chief, olga) = (admin(), hire("olga", "admin"))
+    for asker in [chief, olga] {
+      expect outcome(give_role(asker, id_of(chief, "olga"), "grower")) == "403 outranked"
+    }
+  })
+}
+
+test "logging out ends only that login, and another lasts 30 days" {
+  with_server(() => {
+    _ = newcomer("ann")
+    (first, second) = (scene.log_in("ann"), scene.log_in("ann"))
+    _ = first.post("/logout", "")
+    expect first.get("/fields").status() == 401
+    wait(day * 29)
+    expect second.get("/fields").status() == 200
+    wait(day * 2)
+    expect second.get("/fields").status() == 401
   })
 }
 

@@ -1,8 +1,9 @@
 import server/scenarios { day, wait }
 import ./role { Role }
 import ./scene {
-  admin, agenda, field_body, hire, observe, outcome, place_at, plant, save_maize, set_weather,
-  sign_up, stocked_office, visit, with_server,
+  admin, agenda, announced, field_body, hire, observe, outcome, place_at, plant, r1, save_maize,
+  save_station, set_weather, sign_up, stocked_office, v4, ve, visit, wait_for_forecasts,
+  with_server,
 }
 
 with scenarios
@@ -48,6 +49,30 @@ test "a field needs a known variety and a station" {
     expect ann.post("/fields", body).text_at("field") == "variety"
     _ = save_maize(admin())
     expect ann.post("/fields", body).text_at("error") == "no_stations"
+  })
+}
+
+test "a field that isn't planted yet has a window, but no warmth, visit or observation" {
+  with_server(() => {
+    office = stocked_office([ve, v4])
+    field = plant(office, "2027-03-10")
+    expect agenda(office) == ["north V4 2027-03-30 2027-04-03 upcoming"]
+    expect office.get("{field}/warmth").int_at("days.size") == 0
+    expect outcome(visit(office, field, "V4", "2027-03-01")) == "400 out_of_season"
+    expect outcome(observe(office, field, "VE", "2027-03-01")) == "409 dates_out_of_order"
+  })
+}
+
+test "a field that's moved nearer another station gets that one's weather, as a correction" {
+  with_server(() => {
+    office = stocked_office([ve, v4])
+    expect save_station(office, "south", "-15", lows: [25; 12]).status() == 200
+    wait_for_forecasts(office)
+    field = plant(office, "2027-02-20")
+    expect announced(office.patch(field, `{"place":` + place_at("-15") + `}`)) == [
+      "2027-03-12 2027-03-16 field_entered, withdrawn on 2027-03-01",
+      "2027-03-06 2027-03-08 field_corrected",
+    ]
   })
 }
 
@@ -190,6 +215,20 @@ test "only the office removes a field with an observed stage, and a visit is nam
     expect visit(ana, field, "V4", "2027-03-01").status() == 201
     expect outcome(ann.delete(field)) == "409 visited"
     expect office.delete(field).status() == 204
+  })
+}
+
+test "removing an observation frees its field to be removed, which frees its variety" {
+  with_server(() => {
+    (office, ann) = (stocked_office([ve, v4]), sign_up("ann"))
+    field = plant(ann, "2027-02-20")
+    expect observe(office, field, "VE", "2027-02-26").status() == 200
+    expect outcome(ann.delete(field)) == "409 has_history"
+    expect outcome(save_maize(office, [ve, v4, r1])) == "409 variety_in_use"
+
+    expect office.delete("{field}/stages/VE/observation").status() == 204
+    expect ann.delete(field).status() == 204
+    expect save_maize(office, [ve, v4, r1]).status() == 200
   })
 }
 

@@ -1,7 +1,8 @@
 // The reasons that the running server gives for missed visits.
 import server/scenarios { TestClient, day, wait }
 import ./scene {
-  agenda, hire, observe, plant, set_weather, stocked_office, v4, ve, visit, with_server,
+  Stage, agenda, hire, observe, plant, save_maize, set_weather, stocked_office, v4, ve, visit,
+  wait_for_forecasts, with_server,
 }
 
 with scenarios
@@ -178,5 +179,41 @@ test "an observation withdraws a window before it can lapse" {
     expect seen.text_at("stages.1.visit.status") == "overdue"
     wait(day)
     expect why(office).starts_with("window_moved: On 2027-03-02, the window was withdrawn")
+  })
+}
+
+test "correcting a variety can put a late visit on time, or a missed one out of reach" {
+  with_server(() => {
+    office = stocked_office([ve, v4])
+    (a, b) = (plant(office, "2027-02-05", "A"), plant(office, "2027-02-05", "B"))
+    wait(day * 19)
+    expect visit(office, a, "V4", "2027-03-02").text_at("visit.missed.reason") == "visited_late"
+
+    wider = Stage { ..v4, visit_span: 60 }
+    expect save_maize(office, [ve, wider]).status() == 200
+    wait_for_forecasts(office)
+    expect office.get(a).text_at("stages.1.visit.status") == "on_time"
+    expect verdict(office, b) == "not_visited 2027-02-25 2027-03-01"
+
+    expect save_maize(office, [ve, Stage { ..wider, warmth: 9000 }]).status() == 200
+    wait_for_forecasts(office)
+    expect office.get(a).text_at("stages.1.visit.status") == "on_time"
+    expect office.get(b).text_at("stages.1.visit.status") == "out_of_reach"
+    expect agenda(office, "show=missed").is_empty()
+  })
+}
+
+test "a mistaken upload leaves a miss excused, even once it's undone" {
+  with_server(() => {
+    office = stocked_office([ve, v4])
+    field = plant(office, "2027-02-09")
+    wait(day * 6)
+    expect verdict(office, field) == "not_visited 2027-03-01 2027-03-05"
+    set_weather(office, "10")
+    expect agenda(office) == ["north V4 2027-03-11 2027-03-15 upcoming"]
+    set_weather(office, "20")
+    expect why(office)
+      == "window_moved: On 2027-03-07, new weather records replaced the window of 2027-03-11 to "
+        + "2027-03-15, and the next came too late. It is now 2027-03-01 to 2027-03-05."
   })
 }
