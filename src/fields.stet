@@ -11,7 +11,7 @@ import ./code { Code }
 import ./field { Field, FieldName }
 import ./paging { Listing, PageSize }
 import ./place { Place }
-import ./planning
+import ./announcing
 import ./state { database, read_with_members }
 import ./views { FieldView }
 
@@ -78,7 +78,7 @@ fn create(caller: SignedIn<Text>, request: Request, body: Later<NewField>) -> Re
 
     state.fields.insert(id, Private(tx.user_id, planted))
     today = calendar.date_at(tx.now)
-    planning.plan(edit state, id, planted, :field_entered, today)
+    announcing.forecast_field(edit state, id, planted, :field_entered, today)
     Created(views.field(state, tx.members, viewer, id, today)).respond()
   })
 }
@@ -105,7 +105,7 @@ fn correct(caller: SignedIn<Text>, request: Request, id: Str, body: Later<Correc
       fail error.conflict("This field has been corrected too often.", code: "too_many_corrections")
     }
 
-    planning.revise(edit state, id, found, :field_corrected, today, revised => {
+    announcing.revise(edit state, id, found, :field_corrected, today, revised => {
       if correction.name is some(name) { revised.name = name }
       if correction.place is some(moved) { revised.place = moved }
       if correction.planted_on is some(date) { revised.planted_on = date }

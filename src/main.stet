@@ -17,7 +17,7 @@ import ./calendars
 import ./fields
 import ./ledger
 import ./observations
-import ./planning
+import ./announcing
 import ./plans
 import ./privacy
 import ./promise
@@ -32,8 +32,13 @@ import ./visits
 claim never uses private_rows.read_as except [access.read_field, sweep.run, state.State.rules]
 
 // A stored field's windows are only moved by the functions that apply pending weather first.
-claim never uses promise.Promise.announce except [planning.catch_up, planning.revise, fields.create]
-claim never uses promise.Promise.confirm except [planning.save_observation]
+claim never uses promise.Promise.announce except [
+  announcing.catch_up,
+  announcing.revise,
+  fields.create,
+]
+
+claim never uses promise.Promise.confirm except [announcing.save_observation]
 
 fn add_routes(edit router: http.Router<Text>) {
   accounts.add_routes(edit router)

@@ -6,7 +6,7 @@ import server/http { Request, Response }
 import server/verbs { Verbs }
 import ./access { Agronomist }
 import ./calendar
-import ./planning
+import ./announcing
 import ./state { database }
 import ./views
 
@@ -28,7 +28,7 @@ fn save(by: Agronomist, request: Request, id: Str, code: Str, seen: Observation)
       code: "future_date",
     )
 
-    planning.save_observation(edit state, id, field, code, seen.reached_on, today)
+    announcing.save_observation(edit state, id, field, code, seen.reached_on, today)
     http.json_of(200, views.field(state, tx.members, viewer, id, today))
   })
 }
@@ -37,7 +37,7 @@ fn remove(by: Agronomist, request: Request, id: Str, code: Str) -> Response {
   database.write(request, by.caller, (state, tx) => {
     field = access.find_field(state, access.writer_for(state, tx), id)
     if not field.observed.has(code) { fail error.not_found() }
-    planning.revise(edit state, id, field, :observation, calendar.date_at(tx.now), revised => {
+    announcing.revise(edit state, id, field, :observation, calendar.date_at(tx.now), revised => {
       _ = revised.observed.swap_remove(code)
     })
 

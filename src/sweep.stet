@@ -6,7 +6,7 @@ import server/jobs
 import server/private_rows
 import server/saved_state { Tx }
 import ./calendar
-import ./planning
+import ./announcing
 import ./state { State, Sweep, database, is_swept }
 
 const batch_size = 20
@@ -76,7 +76,7 @@ fn step(edit state: State, edit tx: Tx, key: Str) {
 
     field =
       stored.read(private_rows.read_as(stored.owner)) else panic("an owner can read their row")
-    _ = planning.catch_up(edit state, id, field, today)
+    _ = announcing.catch_up(edit state, id, field, today)
   }
 
   due = sweep.due + 1ms

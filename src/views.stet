@@ -54,7 +54,7 @@ pub fn field(state: State, people: Members, viewer: Viewer, id: Str, today: Date
   }
 
   found = access.find_field(state, viewer, id)
-  forecasts = state.forecasts.get(id) else panic("a field is planned as it's entered")
+  forecasts = state.forecasts.get(id) else panic("a field is forecast as it's entered")
   stages = List.filled_by(found.variety.stages.size, at => {
     stage = found.variety.stages[at]
     reached = forecasts[at].reached
@@ -112,7 +112,7 @@ pub fn listed_visit(
   found = access.find_field(state, viewer, id)
   at = found.variety.find_stage(stage) else panic("a promise is for one of its field's stages")
   expected =
-    state.forecasts.read(id, all => copy all[at]) else panic("a field is planned as it's entered")
+    state.forecasts.read(id, all => copy all[at]) else panic("a field is forecast as it's entered")
   shown = state.promises.read((id, stage), promised => visit(promised, expected, today))
     else panic("the caller has found this promise")
   (grower, agronomist) = (state.grower_of(id), state.assignments.get(id))

@@ -8,7 +8,8 @@ import ./forecast { Forecast }
 import ./promise { Cause, Promise, Window }
 import ./state { State }
 
-pub fn plan(edit state: State, id: Str, field: Field, cause: Cause, today: Date) {
+// Saves a new forecast for the field, and announces each window that has moved.
+pub fn forecast_field(edit state: State, id: Str, field: Field, cause: Cause, today: Date) {
   claim state.forecasts.row(id) == forecast.for_field(field, (old state).season_of(field))
   claim only_announces(old state, state, id, today)
   claim if cause is :weather { keeps_every_day(old state, state) }
@@ -53,11 +54,11 @@ pub fn catch_up(edit state: State, id: Str, field: Field, today: Date) -> Field 
     keeps_every_day(old state, state)
   }
 
-  claim before plan(_, planned, _, reason, _) {
-    reason is :weather or plan(id: planned, field: field, cause: :weather) returned _
+  claim before forecast_field(_, changed, _, reason, _) {
+    reason is :weather or forecast_field(id: changed, field: field, cause: :weather) returned _
   }
 
-  plan(edit state, id, field, :weather, today)
+  forecast_field(edit state, id, field, :weather, today)
   variety = state.varieties.get(field.variety_code) else panic("a variety is never removed")
   current = Field { ..field, variety }
   if variety != field.variety { save(edit state, id, current, :variety_corrected, today) }
@@ -74,8 +75,8 @@ pub fn revise(
   change: fn(edit Field),
 ) {
   // The weather is applied to the field as it was, before any window is put down to another cause.
-  claim before plan(_, planned, _, reason, _) {
-    reason is :weather or plan(id: planned, field: field, cause: :weather) returned _
+  claim before forecast_field(_, changed, _, reason, _) {
+    reason is :weather or forecast_field(id: changed, field: field, cause: :weather) returned _
   }
 
   var revised = catch_up(edit state, id, field, today)
@@ -112,7 +113,7 @@ fn save(edit state: State, id: Str, field: Field, cause: Cause, today: Date) {
 
   grower = state.grower_of(id)
   state.fields.put(id, Private(grower, field))
-  plan(edit state, id, field, cause, today)
+  forecast_field(edit state, id, field, cause, today)
 }
 
 fn window_of(expected: Forecast) -> Window? {
