@@ -1,6 +1,6 @@
 // One planting of one field. The next season's crop is entered as another.
 import time { Date }
-import ./calendar { GivenDate }
+import ./dates { GivenDate }
 import ./code { Code }
 import ./place { Place }
 import ./variety { Stage, Variety }
@@ -21,7 +21,7 @@ pub data Field {
 
 pub fn Field.observed_on(self, stage: Stage) -> Date? { @observed.get(stage.code) }
 
-pub fn Field.season_ends(self) -> Date { calendar.days_after(@planted_on, weather.season_days) }
+pub fn Field.season_ends(self) -> Date { dates.days_after(@planted_on, weather.season_days) }
 
 // Whether the two differ in nothing that a forecast is made from.
 pub fn Field.grows_like(self, other: Field) -> Bool {
@@ -41,23 +41,23 @@ pub fn Field.has_dates_in_order(self) -> Bool {
     }
   }
 
-  var dates: List<Date> = [@planted_on]
-  dates.extend(@variety.stages.filter_map(stage => @observed_on(stage)))
-  dates.push(@season_ends())
+  var days: List<Date> = [@planted_on]
+  days.extend(@variety.stages.filter_map(stage => @observed_on(stage)))
+  days.push(@season_ends())
   proof observed_dates_keep_order(self, @variety.stages)
   spec seen = @variety.stages.filter_map(stage => @observed_on(stage))
-  prove every at, date in seen { dates[at + 1] == date }
-  dates.is_sorted()
+  prove every at, date in seen { days[at + 1] == date }
+  days.is_sorted()
 }
 
 proof fn observed_dates_keep_order(field: Field, stages: [Stage]) {
-  spec dates = stages.filter_map(stage => field.observed_on(stage))
+  spec days = stages.filter_map(stage => field.observed_on(stage))
   claim every stage in stages {
-    if field.observed_on(stage) is some(seen) { dates.has(seen) }
+    if field.observed_on(stage) is some(seen) { days.has(seen) }
   }
 
-  claim if every j in 0..dates.size {
-    every i in 0..j { dates[i] <= dates[j] }
+  claim if every j in 0..days.size {
+    every i in 0..j { days[i] <= days[j] }
   } {
     every later, stage in stages {
       every earlier in 0..later {

@@ -6,7 +6,7 @@ import server/private_rows { Private }
 import server/verbs { Verbs }
 import ./access
 import ./assignments
-import ./calendar { GivenDate }
+import ./dates { GivenDate }
 import ./code { Code }
 import ./field { Field, FieldName }
 import ./paging { Listing, PageSize }
@@ -26,7 +26,7 @@ pub fn add_routes(edit router: http.Router<Text>) {
 data Wanted is http.Query { agronomist: Text? = none, from: Text = "", limit: PageSize = 50 }
 
 fn list(caller: SignedIn<Text>, request: Request, wanted: Wanted) -> Listing<FieldView> {
-  today = calendar.date_at(Clock.now())
+  today = dates.date_at(Clock.now())
   read_with_members(request, (state, people) => {
     Wanted { agronomist, from, limit } = wanted
     (viewer, filter) = (access.viewer_for(caller), assignments.filter_for(agronomist, caller))
@@ -48,7 +48,7 @@ fn list(caller: SignedIn<Text>, request: Request, wanted: Wanted) -> Listing<Fie
 }
 
 fn show(caller: SignedIn<Text>, request: Request, id: Str) -> FieldView {
-  today = calendar.date_at(Clock.now())
+  today = dates.date_at(Clock.now())
   read_with_members(
     request,
     (state, people) => views.field(state, people, access.viewer_for(caller), id, today),
@@ -77,7 +77,7 @@ fn create(caller: SignedIn<Text>, request: Request, body: Later<NewField>) -> Re
     }
 
     state.fields.insert(id, Private(tx.user_id, planted))
-    today = calendar.date_at(tx.now)
+    today = dates.date_at(tx.now)
     announcing.forecast_field(edit state, id, planted, :field_entered, today)
     Created(views.field(state, tx.members, viewer, id, today)).respond()
   })
@@ -97,7 +97,7 @@ const max_corrections = 100
 
 fn correct(caller: SignedIn<Text>, request: Request, id: Str, body: Later<Correction>) -> Response {
   database.write(request, caller, (state, tx) => {
-    (viewer, today) = (access.writer_for(state, tx), calendar.date_at(tx.now))
+    (viewer, today) = (access.writer_for(state, tx), dates.date_at(tx.now))
     correction = body.read()
     found = access.find_field(state, viewer, id)
     counts = correction.moves(found) and not viewer.is_office()
@@ -118,7 +118,7 @@ fn correct(caller: SignedIn<Text>, request: Request, id: Str, body: Later<Correc
 
 fn remove(caller: SignedIn<Text>, request: Request, id: Str) -> Response {
   database.write(request, caller, (state, tx) => {
-    (viewer, today) = (access.writer_for(state, tx), calendar.date_at(tx.now))
+    (viewer, today) = (access.writer_for(state, tx), dates.date_at(tx.now))
     found = access.find_field(state, viewer, id)
     promises = state.promises.all().under(id).values()
     was_visited = promises.any(promised => not promised.visits.is_empty())

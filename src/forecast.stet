@@ -3,7 +3,7 @@
 part counting
 
 import time { Date }
-import ./calendar
+import ./dates
 import ./field { Field }
 import ./variety { Stage }
 import ./warmth { DayWarmth, Warmth }
@@ -63,7 +63,7 @@ fn reach(field: Field, season: [Day], daily: [DayWarmth], target: Warmth) -> Rea
   }
 
   counted = day_with_warmth(daily, start, needed).map(day => Reached {
-    on: calendar.days_after(field.planted_on, day),
+    on: dates.days_after(field.planted_on, day),
     is_estimate: season[start..day].any(each => each.source.is_estimate),
     counted_from: behind?.code,
   })

@@ -4,7 +4,7 @@ import time { Date }
 import server/http { Request, SignedIn }
 import server/verbs { Verbs }
 import ./access { Viewer }
-import ./calendar
+import ./dates as calendar
 import ./state { State, database }
 import ./warmth { Degrees, GrowingRange, Warmth }
 import ./weather { Source }

@@ -37,8 +37,8 @@ pub fn explain(promised: Promise, today: Date) -> Explanation? {
   }
 
   span = span_of(window)
-  dates = promised.visits.map(visit => visit.date)
-  if dates.filter(date => date > window.closes).min() is some(late) {
+  visited_on = promised.visits.map(visit => visit.date)
+  if visited_on.filter(date => date > window.closes).min() is some(late) {
     gap = time.days_between(window.closes, late).with_noun("day", "days")
     return Explanation {
       reason: :visited_late,
@@ -47,7 +47,7 @@ pub fn explain(promised: Promise, today: Date) -> Explanation? {
     }
   }
 
-  if dates.max() is some(early) {
+  if visited_on.max() is some(early) {
     gap = time.days_between(early, window.opens).with_noun("day", "days")
     return Explanation {
       reason: :visited_early,

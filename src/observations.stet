@@ -5,7 +5,7 @@ import time { Date }
 import server/http { Request, Response }
 import server/verbs { Verbs }
 import ./access { Agronomist }
-import ./calendar
+import ./dates
 import ./announcing
 import ./state { database }
 import ./views
@@ -19,7 +19,7 @@ data Observation is Json { reached_on: Date }
 
 fn save(by: Agronomist, request: Request, id: Str, code: Str, seen: Observation) -> Response {
   database.write(request, by.caller, (state, tx) => {
-    (viewer, today) = (access.writer_for(state, tx), calendar.date_at(tx.now))
+    (viewer, today) = (access.writer_for(state, tx), dates.date_at(tx.now))
     field = access.find_field(state, viewer, id)
     _ = error.found(field.variety.find_stage(code))
     error.check(
@@ -37,7 +37,7 @@ fn remove(by: Agronomist, request: Request, id: Str, code: Str) -> Response {
   database.write(request, by.caller, (state, tx) => {
     field = access.find_field(state, access.writer_for(state, tx), id)
     if not field.observed.has(code) { fail error.not_found() }
-    announcing.revise(edit state, id, field, :observation, calendar.date_at(tx.now), revised => {
+    announcing.revise(edit state, id, field, :observation, dates.date_at(tx.now), revised => {
       _ = revised.observed.swap_remove(code)
     })
 

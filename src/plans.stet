@@ -6,7 +6,7 @@ import server/saved_state
 import server/verbs { Verbs }
 import ./access { Agronomist }
 import ./accounts
-import ./calendar
+import ./dates
 import ./pending
 import ./schedule
 import ./state { State, state_and_members }
@@ -26,7 +26,7 @@ data PlannedDay is Json { date: Date, room: Size, visits: List<ListedVisit> }
 // A plan isn't paged, and its unplaced visits can come to hundreds of megabytes. So they're sent
 // one by one, all from the state as it was when the plan was made.
 fn show(by: Agronomist, edit out: http.Stream, request: Request, id: Str, period: Period) {
-  (member, today) = (accounts.id_meant_by(id, by.caller), calendar.date_at(Clock.now()))
+  (member, today) = (accounts.id_meant_by(id, by.caller), dates.date_at(Clock.now()))
   (saved, people) = state_and_members()
   accounts.check_agronomist(people, member)
   viewer = access.viewer_for(by.caller)
@@ -65,7 +65,7 @@ fn days_of(state: State, member: Str, today: Date, count: DayCount) -> List<sche
   own = state.calendar_of(member)
   made_today = state.promises.count_by(it => it.recorded, (member, today))
   List.filled_by(count, at => {
-    date = calendar.days_after(today, at)
+    date = dates.days_after(today, at)
     schedule.Day { date, room: own.room_on(date, made: if at == 0 { made_today } else { 0 }) }
   })
 }

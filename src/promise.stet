@@ -5,7 +5,7 @@ part older_promises
 import json { Json }
 import time { Date }
 import server/store
-import ./calendar
+import ./dates
 
 // Both days are in the window.
 pub data Window { opens: Date, closes: Date } where opens <= closes
@@ -351,7 +351,7 @@ pub fn Promise.announce(edit self, window: Window?, cause: Cause, today: Date) {
   }
 
   if window == @window { return }
-  lapses_after = calendar.days_after(today, days_to_lapse)
+  lapses_after = dates.days_after(today, days_to_lapse)
   if cause.withdraws {
     excuse: Excuse = if window is none { :withdrawn(today) } else { :moved_into_past(today, cause) }
     @last_chance = @chance_after_withdrawal(none, excuse, today)
@@ -495,7 +495,7 @@ pub fn Promise.usable_days(self, today: Date) -> Window? {
     :upcoming => result == @window
     :due => result?.opens == today and result?.closes == @window?.closes
     :overdue => match result {
-      some(run) => run.opens == today and not @is_live(calendar.days_after(run.closes, 1))
+      some(run) => run.opens == today and not @is_live(dates.days_after(run.closes, 1))
       none => not @is_live(today)
     }
     :on_time | :missed | :out_of_reach => result is none
@@ -513,7 +513,7 @@ fn Promise.unbroken_run_from(self, first: Date) -> Window? {
   if not @awaits(first) { return none }
   var last = first
   loop {
-    next = calendar.days_after(last, 1)
+    next = dates.days_after(last, 1)
     if not @awaits(next) { return Window { opens: first, closes: last } }
     last = next
   }

@@ -6,7 +6,7 @@ import server/members { Members }
 import server/private_rows { Private }
 import server/saved_state { Tx }
 import server/store
-import ./calendar
+import ./dates
 import ./field { Field }
 import ./forecast { Forecast }
 import ./promise { Promise }
@@ -262,7 +262,7 @@ pub State is saved_state.Stored {
     // A visit is only dated after today if the clock has been set back.
     stays_on_time = promises.all_changes(before.promises, (_, old_row, new_row) => {
       (some(was), some(now)) = (old_row, new_row) else return true
-      today = calendar.date_at(tx.now)
+      today = dates.date_at(tx.now)
       was.visits.all(
         visit => now.covers(visit.date) or not was.covers(visit.date) or visit.date > today
       )
@@ -275,7 +275,7 @@ pub State is saved_state.Stored {
     on_record = promises.all_changes(before.promises, (key, old_row, new_row) => {
       was = old_row else return true
       now = new_row else return not fields.has(key.0)
-      now.keeps_record_of(was, calendar.date_at(tx.now))
+      now.keeps_record_of(was, dates.date_at(tx.now))
     })
 
     kept_on_record = tx.keeps_rule("an announced window stays on record", on_record)
@@ -284,7 +284,7 @@ pub State is saved_state.Stored {
     history_stays = tx.role >= Role.office.rank
       or promises.all_changes(before.promises, (_, old_row, new_row) => {
         (some(removed), none) = (old_row, new_row) else return true
-        not removed.has_history(calendar.date_at(tx.now))
+        not removed.has_history(dates.date_at(tx.now))
       })
 
     kept_history = tx.keeps_rule("only the office removes a window that has run out", history_stays)

@@ -131,13 +131,13 @@ test "a window with no visit yet can't be forgotten, or withdrawn as of an earli
   expect broken_rule("chief", :admin, state => state.promises.put(("f", "R1"), Promise("ann")))
     == rule
   expect broken_rule("chief", :admin, state => state.promises.remove(("f", "R1"))) == rule
-  expect broken_rule("chief", :admin, state => withdraw(edit state, calendar.days_after(day, -1)))
+  expect broken_rule("chief", :admin, state => withdraw(edit state, dates.days_after(day, -1)))
     == rule
 }
 
 test "only the office removes a window that has run out" {
   (held, rule) = (each(Role.all), "only the office removes a window that has run out")
-  expect broken_rule("ann", held, remove_field, today: calendar.days_after(day, 1))
+  expect broken_rule("ann", held, remove_field, today: dates.days_after(day, 1))
     == if held is :office | :admin { none } else { some(rule) }
 }
 
@@ -150,7 +150,7 @@ test "only the office removes an observed field" {
 test "a window is only withdrawn along with a change to how its field grows" {
   rule = "weather alone withdraws no window"
   expect broken_rule("chief", :admin, state => withdraw(edit state, day)) == rule
-  for (planted_on, corrections) in [(day, 0), (calendar.days_after(day, -1), 1)] {
+  for (planted_on, corrections) in [(day, 0), (dates.days_after(day, -1), 1)] {
     broken = broken_rule("ann", :grower, state => {
       state.fields.put("f", field_of("ann", "east", planted_on, corrections))
       withdraw(edit state, day)
@@ -174,7 +174,7 @@ test "weather isn't saved along with a planted variety's correction, or while th
 }
 
 test "an observation can't be saved while an older forecast of its stage stands" {
-  for closes in [day, calendar.days_after(day, 1)] {
+  for closes in [day, dates.days_after(day, 1)] {
     broken = broken_rule("ana", :agronomist, state => {
       state.fields.put("f", observed_field())
       _ = state.promises.update(("f", "R1"), promised => {
@@ -189,7 +189,7 @@ test "an observation can't be saved while an older forecast of its stage stands"
 
 test "a correction counts just if a grower or an agronomist moves the field" {
   (held, days, corrections) = (each(Role.all), each(0, 1), each(0..3))
-  revised = field_of("ann", "east", calendar.days_after(day, days), corrections)
+  revised = field_of("ann", "east", dates.days_after(day, days), corrections)
   expect is_allowed("ann", held, state => state.fields.put("f", revised))
     == (corrections == if held is :office | :admin { 0 } else { days })
 }

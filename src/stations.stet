@@ -3,7 +3,7 @@ import error
 import json { Json }
 import server/http { Request, Response, SignedIn, Staff }
 import server/verbs { Verbs }
-import ./calendar { GivenDate }
+import ./dates { GivenDate }
 import ./code { Code }
 import ./paging { Listing, Wanted }
 import ./place { Place }
@@ -68,11 +68,11 @@ data Upload is Json { readings: List<Reading> }
 
 // A reading for a day that already has one is a correction, and replaces it.
 fn save_readings(caller: Staff<Text>, request: Request, code: Code, upload: Upload) -> Response {
-  dates = Set.of(upload.readings.map(reading => reading.date))
-  error.check(dates.size == upload.readings.size, "A date is given twice.", code: "repeated_date")
+  days = Set.of(upload.readings.map(reading => reading.date))
+  error.check(days.size == upload.readings.size, "A date is given twice.", code: "repeated_date")
   sweep.write_weather(request, caller, (state, tx) => {
     if not state.stations.has(code) { fail error.not_found() }
-    today = calendar.date_at(tx.now)
+    today = dates.date_at(tx.now)
     for Reading { date, low, high } in upload.readings {
       error.check(date <= today, "A reading can't be in the future.", code: "future_date")
       state.readings.put((code, date), Temperatures { low, high })

@@ -5,7 +5,7 @@ import server/http { Request, Response, Staff }
 import server/jobs
 import server/private_rows
 import server/saved_state { Tx }
-import ./calendar
+import ./dates
 import ./announcing
 import ./state { State, Sweep, database, is_swept }
 
@@ -53,7 +53,7 @@ fn step(edit state: State, edit tx: Tx, key: Str) {
   }
 
   batch = left.reversed().limit(batch_size).to_list()
-  today = calendar.date_at(tx.now)
+  today = dates.date_at(tx.now)
   for done, (id, stored) in batch {
     invariant every promise_key: (Text, Text) {
       if (old state).promises.row(promise_key) is some(was) {

@@ -9,7 +9,7 @@ import server/store { Page }
 import server/verbs { Verbs }
 import ./access { Agronomist, Viewer }
 import ./assignments { Filter }
-import ./calendar
+import ./dates
 import ./paging { PageSize }
 import ./pending
 import ./promise { Visit }
@@ -36,7 +36,7 @@ data Agenda is Json { is_updating: Bool, items: List<ListedVisit>, next: Text? }
 
 // Pending visits are ranked by how soon they close. The others are history, so the latest is first.
 fn list(caller: SignedIn<Text>, request: Request, wanted: Wanted) -> Agenda {
-  today = calendar.date_at(Clock.now())
+  today = dates.date_at(Clock.now())
   read_with_members(request, (state, people) => {
     viewer = access.viewer_for(caller)
     filter = assignments.filter_for(wanted.agronomist, caller)
@@ -78,7 +78,7 @@ data Recorded is Json { is_updating: Bool, listed: Flat<ListedVisit> }
 // A visit outside every window is recorded too, since it explains why the stage was missed.
 fn record(by: Agronomist, request: Request, id: Str, code: Str, new: NewVisit) -> Response {
   database.write(request, by.caller, (state, tx) => {
-    (viewer, today) = (access.writer_for(state, tx), calendar.date_at(tx.now))
+    (viewer, today) = (access.writer_for(state, tx), dates.date_at(tx.now))
     field = access.find_field(state, viewer, id)
     var promised = error.found(state.promises.get((id, code)))
     error.check(new.date <= today, "A visit can't be in the future.", code: "future_date")

@@ -1,7 +1,7 @@
 // Weather stations, and the temperatures that stand for a field's on each day.
 import json { Json }
 import time { Date }
-import ./calendar
+import ./dates
 import ./place { Place }
 import ./warmth { Temperatures }
 
@@ -76,5 +76,5 @@ pub fn Surroundings.season(self, planted_on: Date) -> List<Day> {
   claim every at, day in result { day.date.day_number() == planted_on.day_number() + at + 1 }
   claim every day in result { day == @on(day.date) }
 
-  List.filled_by(season_days, at => @on(calendar.days_after(planted_on, at + 1)))
+  List.filled_by(season_days, at => @on(dates.days_after(planted_on, at + 1)))
 }
