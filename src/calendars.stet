@@ -5,7 +5,7 @@ import server/verbs { Verbs }
 import ./access { Agronomist }
 import ./accounts
 import ./state { database }
-import ./workdays { Calendar }
+import ./calendar { Calendar }
 
 pub fn add_routes(edit router: http.Router<Text>) {
   router.read("GET /members/:id/calendar", show)

@@ -14,7 +14,7 @@ import ./role { Role }
 import ./variety { Variety }
 import ./warmth { Temperatures }
 import ./weather { Station }
-import ./workdays { Calendar }
+import ./calendar { Calendar }
 
 pub data FieldIndexes { grower: store.Index<Text>, variety: store.Index<Text> }
 
@@ -131,7 +131,7 @@ pub fn State.fields_assigned_to(self, member: Str) -> List<Text> {
 }
 
 pub fn State.calendar_of(self, member: Str) -> Calendar {
-  @calendars.get(member) else workdays.usual
+  @calendars.get(member) else calendar.usual
 }
 
 // There is always a station, since a field can't be entered without one, and none is ever removed.

@@ -87,7 +87,7 @@ test "only the office gives or takes approval" {
 
 test "only its member or the office sets a calendar" {
   (held, member) = (each(Role.all), each("ana", "bruno"))
-  expect is_allowed("ana", held, state => state.calendars.put(member, workdays.usual))
+  expect is_allowed("ana", held, state => state.calendars.put(member, calendar.usual))
     == (member == "ana" or held is :office | :admin)
 }
 
