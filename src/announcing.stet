@@ -105,7 +105,7 @@ pub fn save_observation(
 
   revise(edit state, id, field, :observation, today, revised => { revised.observed[stage] = seen })
   if field.observed.has(stage) { return }
-  _ = state.promises.update((id, stage), promised => promised.confirm(today))
+  _ = state.promises.update((id, stage), promised => promised.withdraw_other_windows(today))
 }
 
 fn save(edit state: State, id: Str, field: Field, cause: Cause, today: Date) {
@@ -137,7 +137,7 @@ spec fn keeps_every_day(before: State, after: State) -> Bool {
   every key: (Text, Text) {
     if before.promises.row(key) is some(was) {
       after.promises.row(key) is some(now)
-        and every day: Date { now.counts(day) or not was.counts(day) }
+        and every day: Date { now.covers_spec(day) or not was.covers_spec(day) }
     }
   }
 }

@@ -38,7 +38,7 @@ claim never uses promise.Promise.announce except [
   fields.create,
 ]
 
-claim never uses promise.Promise.confirm except [announcing.save_observation]
+claim never uses promise.Promise.withdraw_other_windows except [announcing.save_observation]
 
 fn add_routes(edit router: http.Router<Text>) {
   accounts.add_routes(edit router)

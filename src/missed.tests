@@ -123,7 +123,7 @@ test "if one window lapsed and the other was withdrawn, there's none to be blame
     promised.announce(march_days(first, last), :weather, march(on))
   }
 
-  promised.confirm(march(10))
+  promised.withdraw_other_windows(march(10))
   promised.announce(march_days(2, 6), :observation, march(11))
   expect explain(promised, march(12))?.reason == :window_moved
 }

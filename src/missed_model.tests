@@ -64,7 +64,7 @@ fn compare(history: [Change]) {
   var promised = Promise("ann")
   for change in history {
     promised.announce(change.window.map(window_of), change.cause, march(change.on))
-    if change.cause is :observation { promised.confirm(march(change.on)) }
+    if change.cause is :observation { promised.withdraw_other_windows(march(change.on)) }
   }
 
   given = missed.explain(promised, march(31)) else panic("it wasn't missed")

@@ -130,7 +130,7 @@ pub fn Promise.new(grower: Str) -> Promise {
 
 // The day is in a window that was announced, and wasn't withdrawn before that day. Claims use this
 // in place of `covers`, so that they don't share a slip in it.
-pub spec fn Promise.counts(self, day: Date) -> Bool {
+pub spec fn Promise.covers_spec(self, day: Date) -> Bool {
   any announced in @announcements {
     announced.window.opens <= day <= announced.window.closes
       and not (announced.withdrawn_on is some(withdrawn) and withdrawn < day)
@@ -139,14 +139,14 @@ pub spec fn Promise.counts(self, day: Date) -> Bool {
 
 // Whether a visit on this day is on time.
 pub fn Promise.covers(self, day: Date) -> Bool {
-  claim result == @counts(day)
+  claim result == @covers_spec(day)
 
   @announcements.any(announced => announced.covers(day))
 }
 
 // The day is in a window that neither lapses nor was withdrawn before it. Claims use this in place
 // of `awaits`.
-spec fn Promise.is_live(self, day: Date) -> Bool {
+spec fn Promise.awaits_spec(self, day: Date) -> Bool {
   any announced in @announcements {
     announced.window.opens <= day <= announced.window.closes
       and not (announced.withdrawn_on is some(withdrawn) and withdrawn < day)
@@ -156,13 +156,13 @@ spec fn Promise.is_live(self, day: Date) -> Bool {
 
 // Whether a visit is still expected on this day.
 fn Promise.awaits(self, day: Date) -> Bool {
-  claim result == @is_live(day)
+  claim result == @awaits_spec(day)
 
   @announcements.any(announced => announced.awaits(day))
 }
 
 pub fn Promise.is_kept(self) -> Bool {
-  claim result == any visit in @visits { @counts(visit.date) }
+  claim result == any visit in @visits { @covers_spec(visit.date) }
 
   @visits.any(visit => @covers(visit.date))
 }
@@ -196,7 +196,7 @@ pub fn Promise.keeps_record_of(self, earlier: Promise, today: Date) -> Bool {
 // Whether all that `earlier` had announced is as it was, apart from when it lapses.
 pub fn Promise.only_adds_to(self, earlier: Promise) -> Bool {
   claim every day: Date {
-    if result and earlier.counts(day) { @counts(day) }
+    if result and earlier.covers_spec(day) { @covers_spec(day) }
   }
 
   earlier.announcements.size <= @announcements.size
@@ -207,8 +207,8 @@ pub fn Promise.only_adds_to(self, earlier: Promise) -> Bool {
 
 // While the record is kept, a visit that has been made is on time however much later it's entered.
 pub proof fn past_days_still_count(was: Promise, now: Promise, today: Date, day: Date) {
-  require now.keeps_record_of(was, today), day <= today, was.counts(day)
-  claim now.counts(day)
+  require now.keeps_record_of(was, today), day <= today, was.covers_spec(day)
+  claim now.covers_spec(day)
 }
 
 // While the record is kept, neither a correction nor time undoes a promise's history.
@@ -259,15 +259,15 @@ pub fn Promise.announce(edit self, window: Window?, cause: Cause, today: Date) {
 
   // Weather takes back no day that was announced, and nothing takes back one that has begun.
   claim every day: Date {
-    if (old self).counts(day) and (cause is :weather or day <= today) { @counts(day) }
+    if (old self).covers_spec(day) and (cause is :weather or day <= today) { @covers_spec(day) }
   }
 
   // The new window's days count, and no other day begins to.
   claim every day: Date {
     if window is some(new) and new.opens <= day <= new.closes {
-      @counts(day)
+      @covers_spec(day)
     } else {
-      (old self).counts(day) or not @counts(day)
+      (old self).covers_spec(day) or not @covers_spec(day)
     }
   }
 
@@ -278,7 +278,7 @@ pub fn Promise.announce(edit self, window: Window?, cause: Cause, today: Date) {
         and window != old @window
         and day > today
         and (old @announcements).all(earlier => (earlier.withdrawn_on else today) < day) {
-      @counts(day) == (window is some(new) and new.opens <= day <= new.closes)
+      @covers_spec(day) == (window is some(new) and new.opens <= day <= new.closes)
     }
   }
 
@@ -301,18 +301,18 @@ pub fn Promise.announce(edit self, window: Window?, cause: Cause, today: Date) {
   // Weather never calls off a trip that's arranged for the next three days.
   claim every day: Date {
     if cause is :weather
-        and (old self).is_live(day)
+        and (old self).awaits_spec(day)
         and day.day_number() <= today.day_number() + 3 {
-      @is_live(day)
+      @awaits_spec(day)
     }
   }
 
-  // Every day of the new window is live, and no other that had lapsed comes back.
+  // Every day of the new window is awaited, and no other that had lapsed comes back.
   claim every day: Date {
     if window is some(new) and new.opens <= day <= new.closes {
-      @is_live(day)
+      @awaits_spec(day)
     } else {
-      (old self).is_live(day) or not @is_live(day)
+      (old self).awaits_spec(day) or not @awaits_spec(day)
     }
   }
 
@@ -344,8 +344,8 @@ pub fn Promise.announce(edit self, window: Window?, cause: Cause, today: Date) {
   claim every day: Date {
     if cause is :observation | :field_corrected | :variety_corrected
         and not is_in_time
-        and (old self).is_live(day)
-        and not @is_live(day) {
+        and (old self).awaits_spec(day)
+        and not @awaits_spec(day) {
       @last_chance is none or @last_chance?.excuse is not none
     }
   }
@@ -385,7 +385,7 @@ pub fn Promise.announce(edit self, window: Window?, cause: Cause, today: Date) {
 }
 
 // Withdraws every window but the latest, for a stage that has just been seen.
-pub fn Promise.confirm(edit self, today: Date) {
+pub fn Promise.withdraw_other_windows(edit self, today: Date) {
   claim @window == old @window and @visits == old @visits and @grower == old @grower
   claim @keeps_record_of(old self, today)
   claim not @has_other_windows()
@@ -413,7 +413,7 @@ pub fn Promise.confirm(edit self, today: Date) {
 pub type Status = upcoming | due | overdue | on_time | missed | out_of_reach
 
 pub fn Promise.status(self, today: Date) -> Status {
-  claim (result is :on_time) == any visit in @visits { @counts(visit.date) }
+  claim (result is :on_time) == any visit in @visits { @covers_spec(visit.date) }
   claim match result {
     :on_time => true
     :out_of_reach => @window is none
@@ -423,16 +423,16 @@ pub fn Promise.status(self, today: Date) -> Status {
   }
 
   // Whoever goes on a day that the visit is due is on time.
-  claim if result is :due { @counts(today) }
+  claim if result is :due { @covers_spec(today) }
 
   // Nothing is called missed while it has a day left.
   claim every day: Date {
-    if result is :missed and day >= today { not @is_live(day) }
+    if result is :missed and day >= today { not @awaits_spec(day) }
   }
 
   // Nothing stays overdue for days that have lapsed or were withdrawn, so then it's missed.
   claim if result is :overdue {
-    any day: Date { day >= today and @is_live(day) }
+    any day: Date { day >= today and @awaits_spec(day) }
   }
 
   if @is_kept() { return :on_time }
@@ -447,9 +447,9 @@ pub fn Promise.closes(self) -> Date { @window?.closes else Date { year: 9999, mo
 
 // The last day on which a visit is expected.
 fn Promise.last_day(self) -> Date? {
-  claim if result is some(last) { @is_live(last) }
+  claim if result is some(last) { @awaits_spec(last) }
   claim every day: Date {
-    if @is_live(day) { result is some(last) and day <= last }
+    if @awaits_spec(day) { result is some(last) and day <= last }
   }
 
   @announcements.filter_map(announced => announced.last_day()).max()
@@ -467,9 +467,11 @@ pub fn Promise.deadline(self, today: Date) -> Date? {
   claim (result is none) == (@status(today) is :on_time | :missed)
   claim if @status(today) is :upcoming | :due { result == @window?.closes }
 
-  // An overdue visit is as urgent as its last chance.
+  // An overdue visit is ranked by the last day that it has left.
   claim if @status(today) is :overdue {
-    result is some(last) and @is_live(last) and every day: Date { day <= last or not @is_live(day) }
+    result is some(last)
+      and @awaits_spec(last)
+      and every day: Date { day <= last or not @awaits_spec(day) }
   }
 
   // A walk of `deadlines` from today on passes no pending visit by.
@@ -487,7 +489,7 @@ pub fn Promise.usable_days(self, today: Date) -> Window? {
   // Whoever goes on one of them is on time, and none has lapsed.
   claim every day: Date {
     if result is some(usable) and usable.opens <= day <= usable.closes {
-      today <= day and @counts(day) and @is_live(day)
+      today <= day and @covers_spec(day) and @awaits_spec(day)
     }
   }
 
@@ -495,8 +497,8 @@ pub fn Promise.usable_days(self, today: Date) -> Window? {
     :upcoming => result == @window
     :due => result?.opens == today and result?.closes == @window?.closes
     :overdue => match result {
-      some(run) => run.opens == today and not @is_live(dates.days_after(run.closes, 1))
-      none => not @is_live(today)
+      some(run) => run.opens == today and not @awaits_spec(dates.days_after(run.closes, 1))
+      none => not @awaits_spec(today)
     }
     :on_time | :missed | :out_of_reach => result is none
   }

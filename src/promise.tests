@@ -165,7 +165,7 @@ test "older data shows the last chance after any two moves and an observation" {
       ] {
         var promise = promised().moved(early, causes[0], first).moved(late, causes[1], second)
         expect promise.last_chance_in_older_data() == promise.last_chance
-        promise.confirm(march(second + 1))
+        promise.withdraw_other_windows(march(second + 1))
         expect promise.last_chance_in_older_data() == promise.last_chance
       }
     }
