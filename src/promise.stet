@@ -1,6 +1,6 @@
 // The promise to visit one field at one stage: the windows that were announced for it, the visits
 // that were made, and whether it was kept.
-part older_promises
+part promise_spec, older_promises
 
 import json { Json }
 import time { Date }
@@ -128,30 +128,11 @@ pub fn Promise.new(grower: Str) -> Promise {
   Promise { grower }
 }
 
-// The day is in a window that was announced, and wasn't withdrawn before that day. Claims use this
-// in place of `covers`, so that they don't share a slip in it.
-pub spec fn Promise.covers_spec(self, day: Date) -> Bool {
-  any announced in @announcements {
-    announced.window.opens <= day <= announced.window.closes
-      and not (announced.withdrawn_on is some(withdrawn) and withdrawn < day)
-  }
-}
-
 // Whether a visit on this day is on time.
 pub fn Promise.covers(self, day: Date) -> Bool {
   claim result == @covers_spec(day)
 
   @announcements.any(announced => announced.covers(day))
-}
-
-// The day is in a window that neither lapses nor was withdrawn before it. Claims use this in place
-// of `awaits`.
-spec fn Promise.awaits_spec(self, day: Date) -> Bool {
-  any announced in @announcements {
-    announced.window.opens <= day <= announced.window.closes
-      and not (announced.withdrawn_on is some(withdrawn) and withdrawn < day)
-      and not (announced.lapses_after is some(lapse) and lapse < day)
-  }
 }
 
 // Whether a visit is still expected on this day.
@@ -217,17 +198,6 @@ pub proof fn history_lasts(was: Promise, now: Promise, today: Date, later: Date)
   claim now.has_history(later)
 }
 
-// A window that had a day left after today has been withdrawn.
-spec fn takes_a_day(was: Promise, now: Promise, today: Date) -> Bool {
-  any at, earlier in was.announcements {
-    earlier.withdrawn_on is none
-      and now.announcements.get(at)?.withdrawn_on == today
-      and today < earlier.window.closes
-      and not (earlier.lapses_after is some(last)
-        and (last <= today or last < earlier.window.opens))
-  }
-}
-
 // The last chance as it would be once every window but `kept` is withdrawn. If it already has an
 // excuse, only taking one of its own days replaces that.
 fn Promise.chance_after_withdrawal(
@@ -249,106 +219,29 @@ fn Promise.chance_after_withdrawal(
   if loses_a_day { LastChance { ..chance, excuse } } else { chance }
 }
 
+// Makes `window` the current one. promise_spec.stet spells out the claims that are named here.
 pub fn Promise.announce(edit self, window: Window?, cause: Cause, today: Date) {
+  // Nothing is forgotten.
   claim @window == window and @visits == old @visits and @grower == old @grower
   claim if window == old @window { @announcements == old @announcements }
   claim @keeps_record_of(old self, today)
 
-  // Corrected weather never turns a visit that was on time into a missed one.
+  // Which days are on time. Corrected weather never turns a visit that was into a missed one.
   claim if cause is :weather and (old self).is_kept() { @is_kept() }
+  claim keeps_covered_days(old self, self, cause, today)
+  claim covers_just_the_new_days(old self, self)
+  claim withdraws_from_tomorrow(old self, self, cause, today)
 
-  // Weather takes back no day that was announced, and nothing takes back one that has begun.
-  claim every day: Date {
-    if (old self).covers_spec(day) and (cause is :weather or day <= today) { @covers_spec(day) }
-  }
+  // When windows lapse.
+  claim lapses_three_days_on(old self, self, cause, today)
+  claim if cause is :weather { awaits_three_more_days(old self, self, today) }
+  claim awaits_just_the_new_days(old self, self)
 
-  // The new window's days count, and no other day begins to.
-  claim every day: Date {
-    if window is some(new) and new.opens <= day <= new.closes {
-      @covers_spec(day)
-    } else {
-      (old self).covers_spec(day) or not @covers_spec(day)
-    }
-  }
-
-  // From the day after an observation or a correction moves a window, only the new one counts. An
-  // earlier withdrawal is only dated after today if the clock has been set back.
-  claim every day: Date {
-    if cause is :observation | :field_corrected | :variety_corrected
-        and window != old @window
-        and day > today
-        and (old @announcements).all(earlier => (earlier.withdrawn_on else today) < day) {
-      @covers_spec(day) == (window is some(new) and new.opens <= day <= new.closes)
-    }
-  }
-
-  // Weather gives the window that it replaces three more days, and frees the one that it returns
-  // to. Nothing else changes when a window lapses.
-  claim every at, earlier in old @announcements {
-    if window == old @window
-        or cause is :observation | :field_corrected | :variety_corrected
-        or earlier.withdrawn_on is not none {
-      @announcements[at].lapses_after == earlier.lapses_after
-    } else if earlier.window == old @window {
-      @announcements[at].lapses_after is some(last) and last.day_number() == today.day_number() + 3
-    } else if earlier.window == window {
-      @announcements[at].lapses_after is none
-    } else {
-      @announcements[at].lapses_after == earlier.lapses_after
-    }
-  }
-
-  // Weather never calls off a trip that's arranged for the next three days.
-  claim every day: Date {
-    if cause is :weather
-        and (old self).awaits_spec(day)
-        and day.day_number() <= today.day_number() + 3 {
-      @awaits_spec(day)
-    }
-  }
-
-  // Every day of the new window is awaited, and no other that had lapsed comes back.
-  claim every day: Date {
-    if window is some(new) and new.opens <= day <= new.closes {
-      @awaits_spec(day)
-    } else {
-      (old self).awaits_spec(day) or not @awaits_spec(day)
-    }
-  }
-
-  // A window is the last chance once it becomes current before it's over, unless the clock has been
-  // set back. No other move changes which that is.
-  spec is_in_time = window != (old @window) and window is some(new) and today <= new.closes
-  claim if is_in_time and (old @announcements).all(earlier => earlier.made_on <= today) {
-    @last_chance?.window == window and @last_chance?.excuse is none
-  }
-
-  claim is_in_time or @last_chance?.window == (old @last_chance)?.window
-  claim is_in_time or @last_chance?.excuse is not none or (old @last_chance)?.excuse is none
-
-  // A new excuse is true of this change, and taking a day that was left is always one.
-  claim if @last_chance != old @last_chance
-      and @last_chance is some(chance)
-      and chance.excuse is some(excuse) {
-    match excuse {
-      :replaced_by_weather(on) => on == today
-        and cause is :weather | :field_entered
-        and chance.window == old @window
-        and today.day_number() + 3 < chance.window.closes.day_number()
-      :moved_into_past(on, by) =>
-        on == today and by == cause and cause.withdraws and takes_a_day(old self, self, today)
-      :withdrawn(on) => on == today and cause.withdraws and takes_a_day(old self, self, today)
-    }
-  }
-
-  claim every day: Date {
-    if cause is :observation | :field_corrected | :variety_corrected
-        and not is_in_time
-        and (old self).awaits_spec(day)
-        and not @awaits_spec(day) {
-      @last_chance is none or @last_chance?.excuse is not none
-    }
-  }
+  // Which window a miss is judged by, and what excuses it.
+  claim starts_a_last_chance(old self, self, today)
+  claim keeps_the_last_chance(old self, self, today)
+  claim gives_only_a_true_excuse(old self, self, cause, today)
+  claim excuses_a_lost_day(old self, self, cause, today)
 
   if window == @window { return }
   lapses_after = dates.days_after(today, days_to_lapse)
