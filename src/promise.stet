@@ -161,8 +161,8 @@ pub fn Promise.has_history(self, today: Date) -> Bool {
   }
 
   @announcements.any(announced => {
-    announced.made_on <= announced.window.closes < today
-      and announced.covers(announced.window.closes)
+    closes = announced.window.closes
+    announced.came_in_time() and closes < today and announced.covers(closes)
   })
 }
 
@@ -198,27 +198,6 @@ pub proof fn history_lasts(was: Promise, now: Promise, today: Date, later: Date)
   claim now.has_history(later)
 }
 
-// The last chance as it would be once every window but `kept` is withdrawn. If it already has an
-// excuse, only taking one of its own days replaces that.
-fn Promise.chance_after_withdrawal(
-  self,
-  kept: Window?,
-  excuse: Excuse,
-  today: Date,
-) -> LastChance? {
-  chance = try @last_chance
-  if chance.window == kept { return chance }
-  loses_a_day = @announcements.any(it => {
-    (chance.excuse is none or it.window == chance.window)
-      and it.window != kept
-      and it.withdrawn_on is none
-      and it.last_day() is some(last)
-      and today < last
-  })
-
-  if loses_a_day { LastChance { ..chance, excuse } } else { chance }
-}
-
 // Makes `window` the current one. promise_spec.stet spells out the claims that are named here.
 pub fn Promise.announce(edit self, window: Window?, cause: Cause, today: Date) {
   // Nothing is forgotten.
@@ -244,37 +223,88 @@ pub fn Promise.announce(edit self, window: Window?, cause: Cause, today: Date) {
   claim excuses_a_lost_day(old self, self, cause, today)
 
   if window == @window { return }
-  lapses_after = dates.days_after(today, days_to_lapse)
-  if cause.withdraws {
-    excuse: Excuse = if window is none { :withdrawn(today) } else { :moved_into_past(today, cause) }
-    @last_chance = @chance_after_withdrawal(none, excuse, today)
-  } else if @last_chance is some(chance)
-      and chance.window == @window
-      and lapses_after < chance.window.closes {
-    @last_chance = LastChance { ..chance, excuse: :replaced_by_weather(today) }
-  }
+  var announcements = @old_windows_after_move(window, cause, today)
+  listed = window.map(moved => list_once(edit announcements, moved, cause, today))
+  @last_chance = @chance_after_move(listed, cause, today)
+  @announcements = announcements
+  @window = window
+}
 
-  replaced = replace(edit @window, window)
-  @announcements = @announcements.map(earlier => {
+// The announcements as a move to `window` leaves them. An observation or a correction withdraws
+// them all. Weather makes the one that it replaces lapse, and frees any that it returns to.
+fn Promise.old_windows_after_move(
+  self,
+  window: Window?,
+  cause: Cause,
+  today: Date,
+) -> List<Announcement> {
+  lapses_after = dates.days_after(today, days_to_lapse)
+  @announcements.map(earlier => {
     if earlier.withdrawn_on is not none { return earlier }
     if cause.withdraws { return Announcement { ..earlier, withdrawn_on: today } }
-    if earlier.window == replaced { return Announcement { ..earlier, lapses_after } }
+    if earlier.window == @window { return Announcement { ..earlier, lapses_after } }
     if earlier.window == window { return Announcement { ..earlier, lapses_after: none } }
     earlier
   })
+}
 
-  // A forecast often swings back to a window that wasn't withdrawn, which isn't listed again.
-  moved = window else return
-  listed_on =
-    @announcements.first_where(it => it.window == moved and it.withdrawn_on is none)?.made_on
-  if listed_on is none {
-    @announcements.push(Announcement { window: moved, made_on: today, cause })
-  }
+// Returns the window's entry. A forecast often swings back to a window that wasn't withdrawn, which
+// isn't listed again.
+fn list_once(
+  edit announcements: List<Announcement>,
+  window: Window,
+  cause: Cause,
+  today: Date,
+) -> Announcement {
+  listed = announcements.first_where(it => it.window == window and it.withdrawn_on is none)
+  if listed is some(entry) { return entry }
+  new = Announcement { window, made_on: today, cause }
+  announcements.push(new)
+  new
+}
 
+// The last chance as it would be after a move to the `listed` window, or to none.
+fn Promise.chance_after_move(
+  self,
+  listed: Announcement?,
+  cause: Cause,
+  today: Date,
+) -> LastChance? {
   // It was only listed after today if the clock has been set back.
-  if max(listed_on else today, today) <= moved.closes {
-    @last_chance = LastChance { window: moved }
+  if listed is some(entry) and max(entry.made_on, today) <= entry.window.closes {
+    return LastChance { window: entry.window }
   }
+
+  if cause.withdraws {
+    excuse: Excuse = if listed is none { :withdrawn(today) } else { :moved_into_past(today, cause) }
+    return @chance_after_withdrawal(none, excuse, today)
+  }
+
+  chance = try @last_chance
+  lapses_early =
+    chance.window == @window and dates.days_after(today, days_to_lapse) < chance.window.closes
+  if lapses_early { LastChance { ..chance, excuse: :replaced_by_weather(today) } } else { chance }
+}
+
+// The last chance as it would be once every window but `kept` is withdrawn. If it already has an
+// excuse, only taking one of its own days replaces that.
+fn Promise.chance_after_withdrawal(
+  self,
+  kept: Window?,
+  excuse: Excuse,
+  today: Date,
+) -> LastChance? {
+  chance = try @last_chance
+  if chance.window == kept { return chance }
+  loses_a_day = @announcements.any(it => {
+    (chance.excuse is none or it.window == chance.window)
+      and it.window != kept
+      and it.withdrawn_on is none
+      and it.last_day() is some(last)
+      and today < last
+  })
+
+  if loses_a_day { LastChance { ..chance, excuse } } else { chance }
 }
 
 // Withdraws every window but the latest, for a stage that has just been seen.
