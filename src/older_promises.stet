@@ -1,6 +1,78 @@
-// Promises as earlier releases saved them, and how they're read now.
+// Promises as earlier releases saved them, and how they're read now. The old types come first, and
+// then the two upgrades, in the order that they run.
 part of promise
 
+// A promise as it was saved before windows lapsed.
+type PromiseV1 {
+  grower: Text,
+  window: Window? = none,
+  announcements: List<Announcement> = [],
+  visits: List<Visit> = [],
+}
+  claim if @window is some(shown) {
+    any announced in @announcements { announced.window == shown and announced.withdrawn_on is none }
+  }
+
+pub PromiseV1 is store.Row
+
+// A promise as it was saved before it had a last chance. `cut_short` is that window, but only if it
+// lapses before it closes.
+type PromiseV2 {
+  grower: Text,
+  window: Window? = none,
+  announcements: List<Announcement> = [],
+  visits: List<Visit> = [],
+  cut_short: CutShort? = none,
+}
+  claim if @window is some(shown) {
+    any announced in @announcements { announced.window == shown and announced.withdrawn_on is none }
+  }
+
+  claim every announced in @announcements {
+    if announced.window == @window and announced.withdrawn_on is none {
+      announced.lapses_after is none
+    }
+  }
+
+data CutShort { window: Window, replaced_on: Date }
+
+// The first upgrade works out when each replaced window lapses.
+pub PromiseV2 is store.Row {
+  version = 2
+
+  // The day of each move wasn't saved, so all are taken as made with the latest announcement.
+  fn upgrade(take old: PromiseV1) -> PromiseV2 {
+    PromiseV1 { grower, window, announcements, visits } = take old
+    on = announcements.last()?.made_on
+      else return PromiseV2 { grower, window, announcements, visits }
+    last_chance = announcements.last_where(
+      it => it.made_on <= it.window.closes and it.withdrawn_on is none
+    )?.window
+
+    came_in_time = window is some(current) and on <= current.closes
+    PromiseV2 {
+      grower,
+      window,
+      announcements: announcements.map(it => {
+        was_replaced = it.window != window and it.withdrawn_on is none
+        Announcement {
+          ..it,
+          lapses_after: if was_replaced { on.plus_days(days_to_lapse) } else { none },
+        }
+      }),
+      visits,
+      cut_short: if came_in_time { none } else { cut_short_by_weather(last_chance, on) },
+    }
+  }
+}
+
+fn cut_short_by_weather(window: Window?, on: Date) -> CutShort? {
+  replaced = try window
+  if time.days_between(on, replaced.closes) <= days_to_lapse { return none }
+  CutShort { window: replaced, replaced_on: on }
+}
+
+// The second upgrade, which is `Promise.upgrade`, works out the last chance.
 fn with_last_chance(take old: PromiseV2) -> Promise {
   PromiseV2 { grower, window, announcements, visits, cut_short } = take old
   last_chance = if cut_short is some(cut) {
@@ -35,15 +107,31 @@ fn last_chance_in(announcements: [Announcement]) -> LastChance? {
   LastChance { window: chance.window, excuse: excuse_for(chance, run, announcements.get(next)) }
 }
 
-// Sorts windows by when they were last current. The first part is the number of that day.
-fn Announcement.turn(self) -> (Int, Int, Bool) {
-  withdrawn = @withdrawn_on.map(on => on.day_number()) else Int.max_value()
-  replaced = @lapses_after.map(last => last.day_number() - days_to_lapse)
-  (replaced else withdrawn, withdrawn, replaced is none)
+// Orders windows by when each was last current. The days are day numbers, and one that hasn't come
+// is the largest number.
+data Turn {
+  // The day that weather last replaced it, or else the day that it was withdrawn.
+  ended: Int,
+
+  // Of two whose turns ended on one day, the one that was withdrawn sooner had its turn first.
+  withdrawn: Int,
+
+  // If that day is the same too, one that weather had replaced came before the one that it hadn't.
+  stayed_current: Bool,
 }
 
+Turn is Ordered
+
+fn Announcement.turn(self) -> Turn {
+  withdrawn = @withdrawn_on.map(on => on.day_number()) else Int.max_value()
+  replaced = @lapses_after.map(last => last.day_number() - days_to_lapse)
+  Turn { ended: replaced else withdrawn, withdrawn, stayed_current: replaced is none }
+}
+
+// The day that weather returned to a window wasn't saved. But if its turn came after another's, and
+// that one only ended once this window had closed, then it came back too late to be a last chance.
 fn Announcement.came_back_late_after(self, other: Announcement) -> Bool {
-  other.turn() < @turn() and @window.closes.day_number() < other.turn().0
+  other.turn() < @turn() and @window.closes.day_number() < other.turn().ended
 }
 
 // Whether its withdrawal took a day that it had left.
@@ -62,72 +150,3 @@ fn excuse_for(chance: Announcement, run: [Announcement], next: Announcement?) ->
   if chance.window.closes <= last { return none }
   :replaced_by_weather(last.plus_days(-days_to_lapse) else chance.made_on)
 }
-
-// A promise as it was saved before it had a last chance. `cut_short` is that window, but only if it
-// lapses before it closes.
-type PromiseV2 {
-  grower: Text,
-  window: Window? = none,
-  announcements: List<Announcement> = [],
-  visits: List<Visit> = [],
-  cut_short: CutShort? = none,
-}
-  claim if @window is some(shown) {
-    any announced in @announcements { announced.window == shown and announced.withdrawn_on is none }
-  }
-
-  claim every announced in @announcements {
-    if announced.window == @window and announced.withdrawn_on is none {
-      announced.lapses_after is none
-    }
-  }
-
-data CutShort { window: Window, replaced_on: Date }
-
-fn cut_short_by_weather(window: Window?, on: Date) -> CutShort? {
-  replaced = try window
-  if time.days_between(on, replaced.closes) <= days_to_lapse { return none }
-  CutShort { window: replaced, replaced_on: on }
-}
-
-pub PromiseV2 is store.Row {
-  version = 2
-
-  // The day of each move wasn't saved, so all are taken as made with the latest announcement.
-  fn upgrade(take old: PromiseV1) -> PromiseV2 {
-    PromiseV1 { grower, window, announcements, visits } = take old
-    on = announcements.last()?.made_on
-      else return PromiseV2 { grower, window, announcements, visits }
-    last_chance = announcements.last_where(
-      it => it.made_on <= it.window.closes and it.withdrawn_on is none
-    )?.window
-
-    came_in_time = window is some(current) and on <= current.closes
-    PromiseV2 {
-      grower,
-      window,
-      announcements: announcements.map(it => {
-        was_replaced = it.window != window and it.withdrawn_on is none
-        Announcement {
-          ..it,
-          lapses_after: if was_replaced { on.plus_days(days_to_lapse) } else { none },
-        }
-      }),
-      visits,
-      cut_short: if came_in_time { none } else { cut_short_by_weather(last_chance, on) },
-    }
-  }
-}
-
-// A promise as it was saved before windows lapsed.
-type PromiseV1 {
-  grower: Text,
-  window: Window? = none,
-  announcements: List<Announcement> = [],
-  visits: List<Visit> = [],
-}
-  claim if @window is some(shown) {
-    any announced in @announcements { announced.window == shown and announced.withdrawn_on is none }
-  }
-
-pub PromiseV1 is store.Row
