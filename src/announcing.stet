@@ -6,11 +6,12 @@ import server/private_rows { Private }
 import ./field { Field }
 import ./forecast { Forecast }
 import ./promise { Cause, Promise, Window }
+import ./seasons
 import ./state { State }
 
 // Saves a new forecast for the field, and announces each window that has moved.
 pub fn forecast_field(edit state: State, id: Str, field: Field, cause: Cause, today: Date) {
-  claim state.forecasts.row(id) == forecast.for_field(field, (old state).season_of(field))
+  claim state.forecasts.row(id) == forecast.for_field(field, seasons.of_field(old state, field))
   claim only_announces(old state, state, id, today)
   claim if cause is :weather { keeps_every_day(old state, state) }
 
@@ -19,7 +20,7 @@ pub fn forecast_field(edit state: State, id: Str, field: Field, cause: Cause, to
     stage.visit_span is none or is_promised(state.promises.row((id, stage.code)), made[at])
   }
 
-  forecasts = forecast.for_field(field, state.season_of(field))
+  forecasts = forecast.for_field(field, seasons.of_field(state, field))
   for at, stage in field.variety.stages {
     invariant every done in 0..at {
       field.variety.stages[done].visit_span is none

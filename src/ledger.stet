@@ -5,6 +5,7 @@ import server/http { Request, SignedIn }
 import server/verbs { Verbs }
 import ./access { Viewer }
 import ./dates as calendar
+import ./seasons
 import ./state { State, database }
 import ./warmth { Degrees, GrowingRange, Warmth }
 import ./weather { Source }
@@ -42,7 +43,13 @@ fn show(caller: SignedIn<Text>, request: Request, id: Str, period: Period) -> Le
 
 pub fn of_field(state: State, viewer: Viewer, id: Str, through: Date) -> Ledger {
   field = access.find_field(state, viewer, id)
-  add_up(id, state.is_updating(), field.variety.growing_range, state.season_of(field), through)
+  add_up(
+    id,
+    state.is_updating(),
+    field.variety.growing_range,
+    seasons.of_field(state, field),
+    through,
+  )
 }
 
 fn add_up(

@@ -1,4 +1,6 @@
 // The stored data, and the rules that every change to it has to pass.
+part indexes
+
 import error
 import time { Date }
 import server/http
@@ -16,47 +18,6 @@ import ./warmth { Temperatures }
 import ./weather { Station }
 import ./calendar { Calendar }
 
-pub data FieldIndexes { grower: store.Index<Text>, variety: store.Index<Text> }
-
-pub FieldIndexes is store.Indexes<Text, Private<Field>> {
-  fn add_keys(edit self, _id: Text, stored: Private<Field>) {
-    @grower.add(stored.owner)
-    @variety.add(stored.read_for_index(@variety).variety_code)
-  }
-}
-
-pub data AssignmentIndexes { agronomist: store.Index<Text> }
-
-pub AssignmentIndexes is store.Indexes<Text, Text> {
-  fn add_keys(edit self, _field: Text, member: Text) { @agronomist.add(member) }
-}
-
-// Promises by the day that they close or by their deadlines, once under their grower and once under
-// `everyone`. `recorded` has them by each visit's recorder and date.
-pub data PromiseIndexes {
-  kept: store.Index<(Text, Date)>,
-  not_kept: store.Index<(Text, Date)>,
-  deadlines: store.Index<(Text, Date)>,
-  recorded: store.Index<(Text, Date)>,
-}
-
-pub const everyone: Str = ""
-
-pub PromiseIndexes is store.Indexes<(Text, Text), Promise> {
-  fn add_keys(edit self, _key: (Text, Text), promised: Promise) {
-    for visit in promised.visits { @recorded.add((visit.recorded_by, visit.date)) }
-    is_kept = promised.is_kept()
-    for whose in [everyone, promised.grower[..]] {
-      if is_kept {
-        @kept.add((whose, promised.closes()))
-      } else {
-        @not_kept.add((whose, promised.closes()))
-        for day in promised.deadlines() { @deadlines.add((whose, day)) }
-      }
-    }
-  }
-}
-
 // A pass over every field, newest first, that brings its forecast up to date with the office's
 // data. `last_done` is a field's id, and `must_repeat` is set if that data changed after the pass
 // began. `has_correction` is set if a planted variety changed, as it may have in older data.
@@ -67,11 +28,7 @@ pub data Sweep {
   has_correction: Bool = true,
 }
 
-pub data SweepIndexes { due: store.Due }
-
-pub SweepIndexes is store.Indexes<Text, Sweep> {
-  fn add_keys(edit self, _key: Text, sweep: Sweep) { @due.add(sweep.due) }
-}
+const sweep_key: Str = "all"
 
 pub type State {
   // The ids of the members whom the office has approved.
@@ -95,7 +52,7 @@ pub type State {
   // By field and stage.
   pub promises: store.Table<(Text, Text), Promise, store.InMemory, PromiseIndexes> = store.Table(),
 
-  // This has one row while a sweep is under way.
+  // This has one row, under `sweep_key`, while a sweep is under way.
   pub sweeps: store.Table<Text, Sweep, store.InMemory, SweepIndexes> = store.Table(),
 }
 
@@ -120,7 +77,7 @@ pub fn read_with_members<T: Copy + Owned>(
 pub fn State.is_updating(self) -> Bool { @sweeps.size() > 0 }
 
 // Whether a variety's correction may have yet to reach a field.
-pub fn State.is_correcting(self) -> Bool { @sweeps.get("all")?.has_correction == true }
+pub fn State.is_correcting(self) -> Bool { @sweeps.get(sweep_key)?.has_correction == true }
 
 pub fn State.grower_of(self, field_id: Str) -> Text {
   @fields.read(field_id, stored => stored.owner) else panic("the caller has found this field")
@@ -132,28 +89,6 @@ pub fn State.fields_assigned_to(self, member: Str) -> List<Text> {
 
 pub fn State.calendar_of(self, member: Str) -> Calendar {
   @calendars.get(member) else calendar.usual
-}
-
-// There is always a station, since a field can't be entered without one, and none is ever removed.
-pub fn State.season_of(self, field: Field) -> List<weather.Day> {
-  season_from(@stations, @readings, field)
-}
-
-// This is given just these two tables, so that a proof knows that it reads no others.
-fn season_from(
-  stations: store.Table<Text, Station>,
-  readings: store.Table<(Text, Date), Temperatures>,
-  field: Field,
-) -> List<weather.Day> {
-  (first, last) = (field.planted_on, field.season_ends())
-  around = weather.surroundings(field.place, stations.all().to_list(), code => {
-    rows = readings.all().after((code, first)).through((code, last))
-    var by_date = Map<Date, Temperatures>()
-    for row in rows { by_date[row.key().1] = row.value() }
-    by_date
-  })
-
-  around.season(field.planted_on)
 }
 
 fn State.has_same_weather(self, before: State) -> Bool {
@@ -176,7 +111,9 @@ fn works_for_firm(people: Members, id: Str) -> Bool {
   people.get(id) is some(member) and member.role > Role.grower.rank
 }
 
-fn opened(stored: Private<Field>) -> read Field {
+// Looks inside a field without asking who wants to know. A claim in main.stet keeps that to the
+// rules and the sweep.
+pub fn opened(stored: Private<Field>) -> read Field {
   stored.read(private_rows.read_as(stored.owner)) else panic("an owner can read their row")
 }
 
@@ -197,9 +134,9 @@ pub State is saved_state.Stored {
   // Any change to the office's data starts a sweep, so no route can forget to.
   fn add_to_change(before: State, edit after: State, edit tx: Tx) {
     if after.has_same_office_data(before) { return }
-    last_done = after.sweeps.get("all")?.last_done
+    last_done = after.sweeps.get(sweep_key)?.last_done
     has_correction = after.is_correcting() or not after.has_same_planted_varieties(before)
-    after.sweeps.put("all", Sweep {
+    after.sweeps.put(sweep_key, Sweep {
       due: tx.now,
       last_done,
       must_repeat: last_done is not none,

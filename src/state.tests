@@ -165,7 +165,7 @@ test "weather isn't saved along with a planted variety's correction, or while th
   broken = broken_rule("chief", :admin, state => {
     corrected = Variety { ..maize(), growing_range: GrowingRange { base: 8, cap: 30 } }
     state.varieties.put(if is_planted { "maize" } else { "other" }, corrected)
-    state.sweeps.put("all", Sweep { due: day.start_of_day(), has_correction: is_spreading })
+    state.sweeps.put(sweep_key, Sweep { due: day.start_of_day(), has_correction: is_spreading })
     state.readings.put(("home", day), Temperatures { low: 15, high: 25 })
   })
 

@@ -3,11 +3,10 @@
 import error
 import server/http { Request, Response, Staff }
 import server/jobs
-import server/private_rows
 import server/saved_state { Tx }
 import ./dates
 import ./announcing
-import ./state { State, Sweep, database, is_swept }
+import ./state { State, Sweep, database, is_swept, opened }
 
 const batch_size = 20
 
@@ -74,9 +73,7 @@ fn step(edit state: State, edit tx: Tx, key: Str) {
       identical(state.fields.row(batch[at].0), some(batch[at].1))
     }
 
-    field =
-      stored.read(private_rows.read_as(stored.owner)) else panic("an owner can read their row")
-    _ = announcing.catch_up(edit state, id, field, today)
+    _ = announcing.catch_up(edit state, id, opened(stored), today)
   }
 
   due = sweep.due + 1ms
