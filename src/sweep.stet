@@ -14,6 +14,11 @@ pub fn run() {
   jobs.when_due(database, state => state.sweeps.times(it => it.due), step)
 }
 
+// `write_weather` knows by this code that it should wait and try again. Its change has to fail,
+// since one that returns is held to the store's rules, and the store only lets it fail with a
+// client's error. The client does get that error if the wait is cut short.
+const still_correcting: error.Sentence = "still_correcting"
+
 // Makes a route's change to the weather, once any correction to a variety has reached every field.
 // It's tried first, so that a refusal or a repeated request doesn't have to wait.
 pub fn write_weather(
@@ -26,9 +31,9 @@ pub fn write_weather(
       response = change(edit state, edit tx)
       if not state.is_correcting() { return response }
       tx.rollback()  // so that this request may write again
-      fail error.unavailable("A variety's correction is still under way.", code: "still_correcting")
+      fail error.unavailable("A variety's correction is still under way.", code: still_correcting)
     }) catch e {
-      if e.client_code() == "still_correcting" and wait_for_correction() { continue }
+      if e.client_code() == still_correcting.text() and wait_for_correction() { continue }
       fail e
     }
   }
@@ -76,6 +81,8 @@ fn step(edit state: State, edit tx: Tx, key: Str) {
     _ = announcing.catch_up(edit state, id, opened(stored), today)
   }
 
+  // `jobs.when_due` saves nothing of a step that leaves its row's time as it was. Adding so little
+  // changes the time, and still has the next batch start at once.
   due = sweep.due + 1ms
   if batch.size == batch_size {
     state.sweeps.put(key, Sweep { ..sweep, due, last_done: batch[batch_size - 1].0 })
