@@ -4,8 +4,8 @@ import server/http { Later, Request, Response }
 import server/verbs { Verbs }
 import ./access { Agronomist }
 import ./accounts
-import ./state { database }
 import ./calendar { Calendar }
+import ./state { database }
 
 pub fn add_routes(edit router: http.Router<Text>) {
   router.read("GET /members/:id/calendar", show)

@@ -1,7 +1,7 @@
 // One planting of one field. The next season's crop is entered as another.
 import time { Date }
-import ./dates { GivenDate }
 import ./code { Code }
+import ./dates { GivenDate }
 import ./place { Place }
 import ./variety { Stage, Variety }
 import ./weather

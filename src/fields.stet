@@ -5,14 +5,15 @@ import server/http { Created, Later, Reply, Request, Response, SignedIn }
 import server/private_rows { Private }
 import server/verbs { Verbs }
 import ./access
-import ./assignments
-import ./dates { GivenDate }
+import ./announcing
+import ./assignments { Filter }
 import ./code { Code }
+import ./dates { GivenDate }
 import ./field { Field, FieldName }
 import ./paging { Listing, PageSize }
 import ./place { Place }
-import ./announcing
-import ./state { database, read_with_members }
+import ./state { database }
+import ./viewpoint { Snapshot, Viewpoint }
 import ./views { FieldView }
 
 pub fn add_routes(edit router: http.Router<Text>) {
@@ -26,33 +27,27 @@ pub fn add_routes(edit router: http.Router<Text>) {
 data Wanted is http.Query { agronomist: Text? = none, from: Text = "", limit: PageSize = 50 }
 
 fn list(caller: SignedIn<Text>, request: Request, wanted: Wanted) -> Listing<FieldView> {
-  today = dates.date_at(Clock.now())
-  read_with_members(request, (state, people) => {
-    Wanted { agronomist, from, limit } = wanted
-    (viewer, filter) = (access.viewer_for(caller), assignments.filter_for(agronomist, caller))
-    page = if viewer.only_grower() is some(grower) {
-      own = state.fields.all_with_key(it => it.grower, grower)
-      own.reversed().page(from, limit, (id, _) => {
-        if not filter.keeps(state, id) { return none }
-        some(views.field(state, people, viewer, id, today))
-      })
+  Wanted { agronomist, from, limit } = wanted
+  filter = assignments.filter_for(agronomist, caller)
+  Snapshot(caller).read(request, viewpoint => {
+    stored = viewpoint.state.fields
+    page = if viewpoint.viewer.only_grower() is some(grower) {
+      own = stored.all_with_key(it => it.grower, grower)
+      own.reversed().page(from, limit, (id, _) => item_for(viewpoint, filter, id))
     } else {
-      state.fields.all().reversed().page(from, limit, (id, _) => {
-        if not filter.keeps(state, id) { return none }
-        some(views.field(state, people, viewer, id, today))
-      })
+      stored.all().reversed().page(from, limit, (id, _) => item_for(viewpoint, filter, id))
     }
 
     paging.listing(page)
   })
 }
 
+fn item_for(viewpoint: Viewpoint, filter: Filter, id: Str) -> FieldView? {
+  if filter.keeps(viewpoint.state, id) { views.field(viewpoint, id) } else { none }
+}
+
 fn show(caller: SignedIn<Text>, request: Request, id: Str) -> FieldView {
-  today = dates.date_at(Clock.now())
-  read_with_members(
-    request,
-    (state, people) => views.field(state, people, access.viewer_for(caller), id, today),
-  )
+  Snapshot(caller).read(request, viewpoint => views.field(viewpoint, id))
 }
 
 data NewField is Json { name: FieldName, place: Place, variety: Code, planted_on: GivenDate }
@@ -79,7 +74,8 @@ fn create(caller: SignedIn<Text>, request: Request, body: Later<NewField>) -> Re
     state.fields.insert(id, Private(tx.user_id, planted))
     today = dates.date_at(tx.now)
     announcing.forecast_field(edit state, id, planted, :field_entered, today)
-    Created(views.field(state, tx.members, viewer, id, today)).respond()
+    viewpoint = Viewpoint { state, people: tx.members, viewer, today }
+    Created(views.field(viewpoint, id)).respond()
   })
 }
 
@@ -112,7 +108,8 @@ fn correct(caller: SignedIn<Text>, request: Request, id: Str, body: Later<Correc
       if counts { revised.corrections += 1 }
     })
 
-    http.json_of(200, views.field(state, tx.members, viewer, id, today))
+    viewpoint = Viewpoint { state, people: tx.members, viewer, today }
+    http.json_of(200, views.field(viewpoint, id))
   })
 }
 

@@ -12,12 +12,12 @@ import server/private_rows
 import server/saved_state
 import ./access
 import ./accounts
+import ./announcing
 import ./assignments
 import ./calendars
 import ./fields
 import ./ledger
 import ./observations
-import ./announcing
 import ./plans
 import ./privacy
 import ./promise

@@ -5,9 +5,10 @@ import time { Date }
 import server/http { Request, Response }
 import server/verbs { Verbs }
 import ./access { Agronomist }
-import ./dates
 import ./announcing
+import ./dates
 import ./state { database }
+import ./viewpoint { Viewpoint }
 import ./views
 
 pub fn add_routes(edit router: http.Router<Text>) {
@@ -29,7 +30,8 @@ fn save(by: Agronomist, request: Request, id: Str, code: Str, seen: Observation)
     )
 
     announcing.save_observation(edit state, id, field, code, seen.reached_on, today)
-    http.json_of(200, views.field(state, tx.members, viewer, id, today))
+    viewpoint = Viewpoint { state, people: tx.members, viewer, today }
+    http.json_of(200, views.field(viewpoint, id))
   })
 }
 

@@ -2,13 +2,13 @@
 // and the store's own paging doesn't say which of them it has reached, so this has a cursor of its
 // own.
 import time { Date }
-import server/members { Members }
 import server/store { Page }
-import ./access { Viewer }
+import ./access
 import ./assignments { Filter }
 import ./paging { PageSize }
 import ./promise { Window }
 import ./state { State, everyone }
+import ./viewpoint { Viewpoint }
 import ./views { ListedVisit }
 
 // A visit's place in the list.
@@ -24,15 +24,8 @@ fn rank_in(cursor: Str) -> Rank? {
 }
 
 // As in the other lists, a cursor that can't be read gets the first page.
-pub fn page(
-  state: State,
-  people: Members,
-  viewer: Viewer,
-  filter: Filter,
-  today: Date,
-  from: Str,
-  limit: PageSize,
-) -> Page<ListedVisit> {
+pub fn page(viewpoint: Viewpoint, filter: Filter, from: Str, limit: PageSize) -> Page<ListedVisit> {
+  Viewpoint { state, viewer, today, .. } = viewpoint
   whose = viewer.only_grower() else everyone
   last_sent = rank_in(from)
   start = max(last_sent?.deadline else today, today)
@@ -44,7 +37,7 @@ pub fn page(
     if last_sent is some(sent) and rank <= sent { continue }
     if row.read(promised => promised.deadline(today)) != rank.deadline { continue }
     if items.size == limit { return Page { items, next } }
-    items.push(views.listed_visit(state, people, viewer, rank.field, rank.stage, today))
+    items.push(views.listed_visit(viewpoint, rank.field, rank.stage))
     next = rank.cursor()
   }
 

@@ -2,14 +2,14 @@
 import json { Json }
 import time { Date }
 import server/http { Request }
-import server/saved_state
 import server/verbs { Verbs }
 import ./access { Agronomist }
 import ./accounts
 import ./dates
 import ./pending
 import ./schedule
-import ./state { State, state_and_members }
+import ./state { State }
+import ./viewpoint { Snapshot, Viewpoint }
 import ./views { ListedVisit }
 
 pub fn add_routes(edit router: http.Router<Text>) {
@@ -26,11 +26,11 @@ data PlannedDay is Json { date: Date, room: Size, visits: List<ListedVisit> }
 // A plan isn't paged, and its unplaced visits can come to hundreds of megabytes. So they're sent
 // one by one, all from the state as it was when the plan was made.
 fn show(by: Agronomist, edit out: http.Stream, request: Request, id: Str, period: Period) {
-  (member, today) = (accounts.id_meant_by(id, by.caller), dates.date_at(Clock.now()))
-  (saved, people) = state_and_members()
-  accounts.check_agronomist(people, member)
-  viewer = access.viewer_for(by.caller)
-  (planned, unplaced) = saved_state.read(request, saved, state => {
+  (member, snapshot) = (accounts.id_meant_by(id, by.caller), Snapshot(by.caller))
+  saved = snapshot.viewpoint()
+  accounts.check_agronomist(saved.people, member)
+  (planned, unplaced) = snapshot.read(request, viewpoint => {
+    Viewpoint { state, today, .. } = viewpoint
     days = days_of(state, member, today, period.days)
     owed = pending.to_plan(state, member, today)
     filled = schedule.fill(owed.map(visit => visit.usable), days)
@@ -38,7 +38,7 @@ fn show(by: Agronomist, edit out: http.Stream, request: Request, id: Str, period
       date: days[day].date,
       room: days[day].room,
       visits: filled.planned[day].map(at => {
-        views.listed_visit(state, people, viewer, owed[at].field, owed[at].stage, today)
+        views.listed_visit(viewpoint, owed[at].field, owed[at].stage)
       }),
     })
 
@@ -46,12 +46,12 @@ fn show(by: Agronomist, edit out: http.Stream, request: Request, id: Str, period
   })
 
   out.send_with(http.bytes(200, "application/json", []), to => {
-    to.add(`{"is_updating":` + "{saved.is_updating()}" + `,"days":` + planned + `,"unplaced":[`)
+    to.add(
+      `{"is_updating":` + "{saved.state.is_updating()}" + `,"days":` + planned + `,"unplaced":[`
+    )
     for at, visit in unplaced {
       if at > 0 { to.add(",") }
-      to.add(
-        json.encode(views.listed_visit(saved, people, viewer, visit.field, visit.stage, today))
-      )
+      to.add(json.encode(views.listed_visit(saved, visit.field, visit.stage)))
     }
 
     to.add("]}")

@@ -8,6 +8,7 @@ import ./access
 import ./ledger { Ledger }
 import ./role { Role }
 import ./state { State }
+import ./viewpoint { Viewpoint }
 import ./views { FieldView }
 
 // GET /fields/:id, and GET /fields/:id/warmth.
@@ -24,9 +25,9 @@ fn outcome_of(
   day: Date,
 ) -> Outcome {
   viewer = access.viewer_for(caller)
+  viewpoint = Viewpoint { state, people, viewer, today: day }
   match get {
-    :field =>
-      :field(views.field(state, people, viewer, id, day) catch refusal { return :refused(refusal) })
+    :field => :field(views.field(viewpoint, id) catch refusal { return :refused(refusal) })
     :warmth =>
       :warmth(ledger.of_field(state, viewer, id, day) catch refusal { return :refused(refusal) })
   }

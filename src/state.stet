@@ -1,13 +1,12 @@
 // The stored data. Its parts have the indexes, and the rules that every change has to pass.
 part indexes, rules, access_rules, window_rules, field_rules
 
-import error
 import time { Date }
-import server/http
 import server/members { Members }
 import server/private_rows { Private }
 import server/saved_state { Tx }
 import server/store
+import ./calendar { Calendar }
 import ./dates
 import ./field { Field }
 import ./forecast { Forecast }
@@ -16,7 +15,6 @@ import ./role { Role }
 import ./variety { Variety }
 import ./warmth { Temperatures }
 import ./weather { Station }
-import ./calendar { Calendar }
 
 // A pass over every field, newest first, that brings its forecast up to date with the office's
 // data. `last_done` is a field's id, and `must_repeat` is set if that data changed after the pass
@@ -59,20 +57,6 @@ pub type State {
 pub State is store.Tables
 
 pub const database = saved_state.Database<State>.new()
-
-// The members are fetched last, so they have everyone whom the state names.
-pub fn state_and_members() -> (Frozen<State>, Frozen<Members>) {
-  saved = database.state()
-  (saved, database.members())
-}
-
-pub fn read_with_members<T: Copy + Owned>(
-  request: http.Request,
-  look: pure fn(State, Members) -> T fails error.Error,
-) -> T {
-  (saved, people) = state_and_members()
-  saved_state.read(request, saved, state => look(state, people))
-}
 
 pub fn State.is_updating(self) -> Bool { @sweeps.size() > 0 }
 

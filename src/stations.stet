@@ -3,8 +3,8 @@ import error
 import json { Json }
 import server/http { Request, Response, SignedIn, Staff }
 import server/verbs { Verbs }
-import ./dates { GivenDate }
 import ./code { Code }
+import ./dates { GivenDate }
 import ./paging { Listing, Wanted }
 import ./place { Place }
 import ./state { database }

@@ -4,8 +4,8 @@ import error
 import server/http { Request, Response, Staff }
 import server/jobs
 import server/saved_state { Tx }
-import ./dates
 import ./announcing
+import ./dates
 import ./state { State, Sweep, database, is_swept, opened }
 
 const batch_size = 20

@@ -1,20 +1,35 @@
 // Fields and visits as replies show them.
+import format { Flat }
 import json { Json }
 import time { Date }
 import server/members { Members }
-import ./access { Viewer }
+import ./access
 import ./forecast { Forecast }
 import ./missed { Explanation }
 import ./place { Place }
 import ./promise { Announcement, Promise, Status, Visit, Window }
-import ./state { State }
+import ./viewpoint { Viewpoint }
+
+pub data FieldPeople { grower: Text, grower_name: Text, agronomist: Text?, agronomist_name: Text? }
+
+fn people_of(viewpoint: Viewpoint, id: Str) -> FieldPeople {
+  Viewpoint { state, people, .. } = viewpoint
+  (grower, agronomist) = (state.grower_of(id), state.assignments.get(id))
+  FieldPeople {
+    grower,
+    grower_name: name_of(people, grower),
+    agronomist,
+    agronomist_name: agronomist.map(member => name_of(people, member)),
+  }
+}
+
+fn name_of(people: Members, id: Str) -> Text {
+  people.get(id)?.name else panic("a member is never removed")
+}
 
 pub data FieldView {
   id: Text,
-  grower: Text,
-  grower_name: Text,
-  agronomist: Text?,
-  agronomist_name: Text?,
+  people: Flat<FieldPeople>,
   name: Text,
   place: Place,
   variety: Text,
@@ -43,16 +58,17 @@ pub data VisitView {
   announced: List<Announcement>,
 }
 
-pub fn field(state: State, people: Members, viewer: Viewer, id: Str, today: Date) -> FieldView {
+pub fn field(viewpoint: Viewpoint, id: Str) -> FieldView {
   // Each stage is shown with the date of its saved forecast, and with its mark.
   claim if succeeds {
-    state.forecasts.row(id) is some(saved) and every at, stage in result.stages {
+    viewpoint.state.forecasts.row(id) is some(saved) and every at, stage in result.stages {
       at < saved.size
         and stage.reached_on == saved[at].reached?.on
         and stage.is_estimate != (saved[at].reached?.is_estimate == false)
     }
   }
 
+  Viewpoint { state, viewer, today, .. } = viewpoint
   found = access.find_field(state, viewer, id)
   forecasts = state.forecasts.get(id) else panic("a field is forecast as it's entered")
   stages = List.filled_by(found.variety.stages.size, at => {
@@ -71,13 +87,9 @@ pub fn field(state: State, people: Members, viewer: Viewer, id: Str, today: Date
     }
   })
 
-  (grower, agronomist) = (state.grower_of(id), state.assignments.get(id))
   FieldView {
     id,
-    grower,
-    grower_name: name_of(people, grower),
-    agronomist,
-    agronomist_name: agronomist.map(member => name_of(people, member)),
+    people: Flat(people_of(viewpoint, id)),
     name: found.name,
     place: found.place,
     variety: found.variety_code,
@@ -90,10 +102,7 @@ pub fn field(state: State, people: Members, viewer: Viewer, id: Str, today: Date
 pub data ListedVisit {
   field: Text,
   field_name: Text,
-  grower: Text,
-  grower_name: Text,
-  agronomist: Text?,
-  agronomist_name: Text?,
+  people: Flat<FieldPeople>,
   place: Place,
   stage: Text,
   visit: VisitView,
@@ -101,36 +110,22 @@ pub data ListedVisit {
 
 pub ListedVisit is Json
 
-pub fn listed_visit(
-  state: State,
-  people: Members,
-  viewer: Viewer,
-  id: Str,
-  stage: Str,
-  today: Date,
-) -> ListedVisit {
+pub fn listed_visit(viewpoint: Viewpoint, id: Str, stage: Str) -> ListedVisit {
+  Viewpoint { state, viewer, today, .. } = viewpoint
   found = access.find_field(state, viewer, id)
   at = found.variety.find_stage(stage) else panic("a promise is for one of its field's stages")
   expected =
     state.forecasts.read(id, all => copy all[at]) else panic("a field is forecast as it's entered")
   shown = state.promises.read((id, stage), promised => visit(promised, expected, today))
     else panic("the caller has found this promise")
-  (grower, agronomist) = (state.grower_of(id), state.assignments.get(id))
   ListedVisit {
     field: id,
     field_name: found.name,
-    grower,
-    grower_name: name_of(people, grower),
-    agronomist,
-    agronomist_name: agronomist.map(member => name_of(people, member)),
+    people: Flat(people_of(viewpoint, id)),
     place: found.place,
     stage,
     visit: shown,
   }
-}
-
-fn name_of(people: Members, id: Str) -> Text {
-  people.get(id)?.name else panic("a member is never removed")
 }
 
 fn visit(promised: Promise, expected: Forecast, today: Date) -> VisitView {

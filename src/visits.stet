@@ -4,16 +4,16 @@ import format { Flat }
 import json { Json }
 import time { Date }
 import server/http { Created, Reply, Request, Response, SignedIn, Staff }
-import server/members { Members }
 import server/store { Page }
 import server/verbs { Verbs }
-import ./access { Agronomist, Viewer }
+import ./access { Agronomist }
 import ./assignments { Filter }
 import ./dates
 import ./paging { PageSize }
 import ./pending
 import ./promise { Visit }
-import ./state { State, database, everyone, read_with_members }
+import ./state { database, everyone }
+import ./viewpoint { Snapshot, Viewpoint }
 import ./views { ListedVisit }
 
 pub fn add_routes(edit router: http.Router<Text>) {
@@ -36,28 +36,20 @@ data Agenda is Json { is_updating: Bool, items: List<ListedVisit>, next: Text? }
 
 // Pending visits are ranked by how soon they close. The others are history, so the latest is first.
 fn list(caller: SignedIn<Text>, request: Request, wanted: Wanted) -> Agenda {
-  today = dates.date_at(Clock.now())
-  read_with_members(request, (state, people) => {
-    viewer = access.viewer_for(caller)
-    filter = assignments.filter_for(wanted.agronomist, caller)
+  filter = assignments.filter_for(wanted.agronomist, caller)
+  Snapshot(caller).read(request, viewpoint => {
     page = if wanted.show is :pending {
-      pending.page(state, people, viewer, filter, today, wanted.from, wanted.limit)
+      pending.page(viewpoint, filter, wanted.from, wanted.limit)
     } else {
-      history(state, people, viewer, filter, today, wanted)
+      history(viewpoint, filter, wanted)
     }
 
-    Agenda { is_updating: state.is_updating(), items: page.items, next: page.next }
+    Agenda { is_updating: viewpoint.state.is_updating(), items: page.items, next: page.next }
   })
 }
 
-fn history(
-  state: State,
-  people: Members,
-  viewer: Viewer,
-  filter: Filter,
-  today: Date,
-  wanted: Wanted,
-) -> Page<ListedVisit> {
+fn history(viewpoint: Viewpoint, filter: Filter, wanted: Wanted) -> Page<ListedVisit> {
+  Viewpoint { state, viewer, today, .. } = viewpoint
   whose = viewer.only_grower() else everyone
   rows = if wanted.show is :missed {
     state.promises.all_by(it => it.not_kept).under(whose).before((whose, today))
@@ -68,7 +60,7 @@ fn history(
   rows.reversed().page(wanted.from, wanted.limit, ((id, stage), promised) => {
     if not filter.keeps(state, id) { return none }
     if (promised.status(today) is :missed) != (wanted.show is :missed) { return none }
-    some(views.listed_visit(state, people, viewer, id, stage, today))
+    some(views.listed_visit(viewpoint, id, stage))
   })
 }
 
@@ -94,7 +86,8 @@ fn record(by: Agronomist, request: Request, id: Str, code: Str, new: NewVisit) -
 
     promised.visits.push(Visit { date: new.date, recorded_by: tx.user_id })
     state.promises.put((id, code), promised)
-    listed = views.listed_visit(state, tx.members, viewer, id, code, today)
+    viewpoint = Viewpoint { state, people: tx.members, viewer, today }
+    listed = views.listed_visit(viewpoint, id, code)
     Created(Recorded { is_updating: state.is_updating(), listed: Flat(listed) }).respond()
   })
 }
