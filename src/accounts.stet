@@ -5,7 +5,7 @@ import json { Json }
 import server/http { Anyone, NoLimit, Request, Response, SignedIn, Staff }
 import server/members { Members }
 import server/verbs { Verbs }
-import ./paging { Listing, Wanted }
+import ./paging { Listing, PageQuery }
 import ./role { Role }
 import ./state { database }
 
@@ -38,8 +38,8 @@ fn log_out(caller: SignedIn<Text>, request: Request) -> Response {
 
 data MemberView is Json { id: Text, name: Text, role: Role, is_approved: Bool }
 
-fn list(_: Staff<Text>, wanted: Wanted) -> Listing<MemberView> {
-  page = database.members().list(wanted.from, wanted.limit)
+fn list(_: Staff<Text>, query: PageQuery) -> Listing<MemberView> {
+  page = database.members().list(query.from, query.limit)
   state = database.state()
   items = page.items.map(member => {
     held = Role.all.first_where(known => known.rank == member.role) else panic("a rank has no role")

@@ -1,5 +1,6 @@
 // The routes with which growers enter their plantings.
 import error
+import format { Flat }
 import json { Json }
 import server/http { Created, Later, Reply, Request, Response, SignedIn }
 import server/private_rows { Private }
@@ -10,7 +11,7 @@ import ./assignments { Filter }
 import ./code { Code }
 import ./dates { GivenDate }
 import ./field { Field, FieldName }
-import ./paging { Listing, PageSize }
+import ./paging { Listing, PageQuery }
 import ./place { Place }
 import ./state { database }
 import ./viewpoint { Snapshot, Viewpoint }
@@ -24,11 +25,11 @@ pub fn add_routes(edit router: http.Router<Text>) {
   router.write("DELETE /fields/:id", remove)
 }
 
-data Wanted is http.Query { agronomist: Text? = none, from: Text = "", limit: PageSize = 50 }
+data FieldQuery is http.Query { agronomist: Text? = none, page: Flat<PageQuery> }
 
-fn list(caller: SignedIn<Text>, request: Request, wanted: Wanted) -> Listing<FieldView> {
-  Wanted { agronomist, from, limit } = wanted
-  filter = assignments.filter_for(agronomist, caller)
+fn list(caller: SignedIn<Text>, request: Request, query: FieldQuery) -> Listing<FieldView> {
+  PageQuery { from, limit } = query.page.value
+  filter = assignments.filter_for(query.agronomist, caller)
   Snapshot(caller).read(request, viewpoint => {
     stored = viewpoint.state.fields
     page = if viewpoint.viewer.only_grower() is some(grower) {

@@ -6,8 +6,8 @@ import server/store
 pub type PageSize = Int where 1 <= it <= 200
 
 // `from` is the `next` of the page before.
-pub data Wanted { from: Text = "", limit: PageSize = 50 }
-pub Wanted is http.Query
+pub data PageQuery { from: Text = "", limit: PageSize = 50 }
+pub PageQuery is http.Query
 
 pub data Listing<T: Owned> { items: List<T>, next: Text? }
 pub Listing<T: Json> is Json

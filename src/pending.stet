@@ -5,7 +5,7 @@ import time { Date }
 import server/store { Page }
 import ./access
 import ./assignments { Filter }
-import ./paging { PageSize }
+import ./paging { PageQuery }
 import ./promise { Window }
 import ./state { State, everyone }
 import ./viewpoint { Viewpoint }
@@ -24,10 +24,10 @@ fn rank_in(cursor: Str) -> Rank? {
 }
 
 // As in the other lists, a cursor that can't be read gets the first page.
-pub fn page(viewpoint: Viewpoint, filter: Filter, from: Str, limit: PageSize) -> Page<ListedVisit> {
+pub fn page(viewpoint: Viewpoint, filter: Filter, query: PageQuery) -> Page<ListedVisit> {
   Viewpoint { state, viewer, today, .. } = viewpoint
   whose = viewer.only_grower() else everyone
-  last_sent = rank_in(from)
+  last_sent = rank_in(query.from)
   start = max(last_sent?.deadline else today, today)
   var items = List<ListedVisit>(), next = ""
   for row in state.promises.all_by(it => it.deadlines).under(whose).from((whose, start)) {
@@ -36,7 +36,7 @@ pub fn page(viewpoint: Viewpoint, filter: Filter, from: Str, limit: PageSize) ->
     rank = Rank { deadline: row.walk_key().1, field, stage }
     if last_sent is some(sent) and rank <= sent { continue }
     if row.read(promised => promised.deadline(today)) != rank.deadline { continue }
-    if items.size == limit { return Page { items, next } }
+    if items.size == query.limit { return Page { items, next } }
     items.push(views.listed_visit(viewpoint, rank.field, rank.stage))
     next = rank.cursor()
   }

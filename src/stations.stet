@@ -5,7 +5,7 @@ import server/http { Request, Response, SignedIn, Staff }
 import server/verbs { Verbs }
 import ./code { Code }
 import ./dates { GivenDate }
-import ./paging { Listing, Wanted }
+import ./paging { Listing, PageQuery }
 import ./place { Place }
 import ./state { database }
 import ./sweep
@@ -31,10 +31,10 @@ fn view(code: Str, station: Station) -> StationView {
   StationView { code, place: station.place, monthly_averages: station.monthly_averages }
 }
 
-fn list(_: SignedIn<Text>, request: Request, wanted: Wanted) -> Listing<StationView> {
+fn list(_: SignedIn<Text>, request: Request, query: PageQuery) -> Listing<StationView> {
   database.read(request, state => {
     rows = state.stations.all()
-    paging.listing(rows.page(wanted.from, wanted.limit, (code, row) => view(code, row)))
+    paging.listing(rows.page(query.from, query.limit, (code, row) => view(code, row)))
   })
 }
 
@@ -50,13 +50,18 @@ data Reading { date: GivenDate, low: Celsius, high: Celsius }
 
 Reading is Json
 
-fn list_readings(_: Staff<Text>, request: Request, code: Code, wanted: Wanted) -> Listing<Reading> {
+fn list_readings(
+  _: Staff<Text>,
+  request: Request,
+  code: Code,
+  query: PageQuery,
+) -> Listing<Reading> {
   database.read(request, state => {
     if not state.stations.has(code) { fail error.not_found() }
     page = state.readings.all()
       .under(code)
       .reversed()
-      .page(wanted.from, wanted.limit, ((_, date), row) => {
+      .page(query.from, query.limit, ((_, date), row) => {
         Reading { date, low: row.low, high: row.high }
       })
 

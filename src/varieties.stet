@@ -4,7 +4,7 @@ import json { Json }
 import server/http { Request, Response, SignedIn, Staff }
 import server/verbs { Verbs }
 import ./code { Code }
-import ./paging { Listing, Wanted }
+import ./paging { Listing, PageQuery }
 import ./state { database }
 import ./variety { Stage, Variety }
 import ./warmth { GrowingRange }
@@ -22,10 +22,10 @@ fn view(code: Str, variety: Variety) -> VarietyView {
   VarietyView { code, growing_range: variety.growing_range, stages: variety.stages }
 }
 
-fn list(_: SignedIn<Text>, request: Request, wanted: Wanted) -> Listing<VarietyView> {
+fn list(_: SignedIn<Text>, request: Request, query: PageQuery) -> Listing<VarietyView> {
   database.read(request, state => {
     paging.listing(
-      state.varieties.all().page(wanted.from, wanted.limit, (code, row) => view(code, row))
+      state.varieties.all().page(query.from, query.limit, (code, row) => view(code, row))
     )
   })
 }

@@ -9,7 +9,7 @@ import server/verbs { Verbs }
 import ./access { Agronomist }
 import ./assignments { Filter }
 import ./dates
-import ./paging { PageSize }
+import ./paging { PageQuery }
 import ./pending
 import ./promise { Visit }
 import ./state { database, everyone }
@@ -25,41 +25,41 @@ pub fn add_routes(edit router: http.Router<Text>) {
 // Every promised visit is in exactly one of these lists.
 type Kind = pending | missed | on_time
 
-data Wanted is http.Query {
+data VisitQuery is http.Query {
   show: Kind = :pending,
   agronomist: Text? = none,
-  from: Text = "",
-  limit: PageSize = 50,
+  page: Flat<PageQuery>,
 }
 
 data Agenda is Json { is_updating: Bool, items: List<ListedVisit>, next: Text? }
 
 // Pending visits are ranked by how soon they close. The others are history, so the latest is first.
-fn list(caller: SignedIn<Text>, request: Request, wanted: Wanted) -> Agenda {
-  filter = assignments.filter_for(wanted.agronomist, caller)
+fn list(caller: SignedIn<Text>, request: Request, query: VisitQuery) -> Agenda {
+  filter = assignments.filter_for(query.agronomist, caller)
   Snapshot(caller).read(request, viewpoint => {
-    page = if wanted.show is :pending {
-      pending.page(viewpoint, filter, wanted.from, wanted.limit)
+    page = if query.show is :pending {
+      pending.page(viewpoint, filter, query.page.value)
     } else {
-      history(viewpoint, filter, wanted)
+      history(viewpoint, filter, query)
     }
 
     Agenda { is_updating: viewpoint.state.is_updating(), items: page.items, next: page.next }
   })
 }
 
-fn history(viewpoint: Viewpoint, filter: Filter, wanted: Wanted) -> Page<ListedVisit> {
+fn history(viewpoint: Viewpoint, filter: Filter, query: VisitQuery) -> Page<ListedVisit> {
   Viewpoint { state, viewer, today, .. } = viewpoint
   whose = viewer.only_grower() else everyone
-  rows = if wanted.show is :missed {
+  rows = if query.show is :missed {
     state.promises.all_by(it => it.not_kept).under(whose).before((whose, today))
   } else {
     state.promises.all_by(it => it.kept).under(whose)
   }
 
-  rows.reversed().page(wanted.from, wanted.limit, ((id, stage), promised) => {
+  PageQuery { from, limit } = query.page.value
+  rows.reversed().page(from, limit, ((id, stage), promised) => {
     if not filter.keeps(state, id) { return none }
-    if (promised.status(today) is :missed) != (wanted.show is :missed) { return none }
+    if (promised.status(today) is :missed) != (query.show is :missed) { return none }
     some(views.listed_visit(viewpoint, id, stage))
   })
 }
