@@ -12,8 +12,12 @@ import ./viewpoint { Viewpoint }
 import ./views { ListedVisit }
 
 // A visit's place in the list.
-data Rank { deadline: Date, field: Text, stage: Text }
+pub data Rank { deadline: Date, field: Text, stage: Text }
 Rank is Ordered
+
+pub fn Rank.visit(self, viewpoint: Viewpoint) -> ListedVisit {
+  views.listed_visit(viewpoint, @field, @stage)
+}
 
 // No date, id or code has a tilde, which can go in a URL as it is.
 fn Rank.cursor(self) -> Text { "{@deadline}~{@field}~{@stage}" }
@@ -37,14 +41,14 @@ pub fn page(viewpoint: Viewpoint, filter: Filter, query: PageQuery) -> Page<List
     if last_sent is some(sent) and rank <= sent { continue }
     if row.read(promised => promised.deadline(today)) != rank.deadline { continue }
     if items.size == query.limit { return Page { items, next } }
-    items.push(views.listed_visit(viewpoint, rank.field, rank.stage))
+    items.push(rank.visit(viewpoint))
     next = rank.cursor()
   }
 
   Page { items, next: none }
 }
 
-pub data Owed { deadline: Date, field: Text, stage: Text, usable: Window? }
+pub data Owed { rank: Rank, usable: Window? }
 
 // The upcoming, due and overdue visits of a member's fields, in the list's order.
 pub fn to_plan(state: State, member: Str, today: Date) -> List<Owed> {
@@ -53,11 +57,12 @@ pub fn to_plan(state: State, member: Str, today: Date) -> List<Owed> {
     for ((_, stage), promised) in state.promises.all().under(field).to_list() {
       if promised.status(today) is :out_of_reach { continue }
       deadline = promised.deadline(today) else continue
-      owed.push(Owed { deadline, field, stage, usable: promised.usable_days(today) })
+      rank = Rank { deadline, field, stage }
+      owed.push(Owed { rank, usable: promised.usable_days(today) })
     }
   }
 
-  // They were found by field and then by stage, which is how ties go.
-  owed.sort_by(visit => visit.deadline)
+  // They were found by field and then by stage, so this sorts them by rank without comparing ids.
+  owed.sort_by(visit => visit.rank.deadline)
   owed
 }

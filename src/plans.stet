@@ -1,4 +1,5 @@
 // The route that suggests a day for each of a member's visits. It saves nothing.
+import error
 import json { Json }
 import time { Date }
 import server/http { Request }
@@ -6,7 +7,7 @@ import server/verbs { Verbs }
 import ./access { Agronomist }
 import ./accounts
 import ./dates
-import ./pending
+import ./pending { Rank }
 import ./schedule
 import ./state { State }
 import ./viewpoint { Snapshot, Viewpoint }
@@ -23,39 +24,30 @@ data Period is http.Query { days: DayCount = 14 }
 
 data PlannedDay is Json { date: Date, room: Size, visits: List<ListedVisit> }
 
-// A plan isn't paged, and its unplaced visits can come to hundreds of megabytes. So they're sent
-// one by one, all from the state as it was when the plan was made.
+// A plan isn't paged, and the views of its unplaced visits can come to hundreds of megabytes. So
+// each of those is only made as it's sent.
+data Plan { days: List<PlannedDay>, unplaced: List<Rank> }
+
 fn show(by: Agronomist, edit out: http.Stream, request: Request, id: Str, period: Period) {
   (member, snapshot) = (accounts.id_meant_by(id, by.caller), Snapshot(by.caller))
-  saved = snapshot.viewpoint()
-  accounts.check_agronomist(saved.people, member)
-  (planned, unplaced) = snapshot.read(request, viewpoint => {
-    Viewpoint { state, today, .. } = viewpoint
-    days = days_of(state, member, today, period.days)
-    owed = pending.to_plan(state, member, today)
-    filled = schedule.fill(owed.map(visit => visit.usable), days)
-    shown = List.filled_by(days.size, day => PlannedDay {
+  accounts.check_agronomist(snapshot.viewpoint().people, member)
+  plan = snapshot.read(request, viewpoint => plan_for(viewpoint, member, period.days))
+  send(edit out, snapshot.viewpoint(), plan)
+}
+
+fn plan_for(viewpoint: Viewpoint, member: Str, count: DayCount) -> Plan {
+  Viewpoint { state, today, .. } = viewpoint
+  days = days_of(state, member, today, count)
+  owed = pending.to_plan(state, member, today)
+  filled = schedule.fill(owed.map(visit => visit.usable), days)
+  Plan {
+    days: List.filled_by(days.size, day => PlannedDay {
       date: days[day].date,
       room: days[day].room,
-      visits: filled.planned[day].map(at => {
-        views.listed_visit(viewpoint, owed[at].field, owed[at].stage)
-      }),
-    })
-
-    (json.encode(shown), filled.unplaced.map(at => owed[at]))
-  })
-
-  out.send_with(http.bytes(200, "application/json", []), to => {
-    to.add(
-      `{"is_updating":` + "{saved.state.is_updating()}" + `,"days":` + planned + `,"unplaced":[`
-    )
-    for at, visit in unplaced {
-      if at > 0 { to.add(",") }
-      to.add(json.encode(views.listed_visit(saved, visit.field, visit.stage)))
-    }
-
-    to.add("]}")
-  })
+      visits: filled.planned[day].map(at => owed[at].rank.visit(viewpoint)),
+    }),
+    unplaced: filled.unplaced.map(at => owed[at].rank),
+  }
 }
 
 fn days_of(state: State, member: Str, today: Date, count: DayCount) -> List<schedule.Day> {
@@ -68,4 +60,24 @@ fn days_of(state: State, member: Str, today: Date, count: DayCount) -> List<sche
     date = dates.days_after(today, at)
     schedule.Day { date, room: own.room_on(date, made: if at == 0 { made_today } else { 0 }) }
   })
+}
+
+fn send(edit out: http.Stream, viewpoint: Viewpoint, plan: Plan) {
+  out.send_with(http.bytes(200, "application/json", []), body => {
+    body.add(`{"is_updating":` + "{viewpoint.state.is_updating()}" + `,"days":`)
+    send_list(edit body, plan.days, day => json.encode(day))
+    body.add(`,"unplaced":`)
+    send_list(edit body, plan.unplaced, rank => json.encode(rank.visit(viewpoint)))
+    body.add("}")
+  })
+}
+
+fn send_list<T>(edit body: http.BodyWriter, items: [T], encode: fn(T) -> Text fails error.Error) {
+  body.add("[")
+  for at, item in items {
+    if at > 0 { body.add(",") }
+    body.add(encode(item))
+  }
+
+  body.add("]")
 }
