@@ -52,10 +52,6 @@ fn plant_the_rest(api: web.Client) {
   }
 }
 
-pub fn get_plan(member: web.Client) -> List<u8> {
-  member.request("/members/me/plan?days=30", web.Request { max_body: 1 << 30, timeout: 2m }).body
-}
-
 data Fields is Json { items: List<Field> }
 
 // All 200,000 of Ana's visits close within her plan. Making her a grower has to work even then.
